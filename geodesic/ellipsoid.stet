@@ -1,0 +1,106 @@
+// A globe's shape, and the two series that measure a path on it.
+//
+// A shortest path on the globe matches a great circle on an auxiliary sphere of radius 1, as Bessel
+// showed. Headings are the same on both. Latitudes differ a little, and the path's length and
+// longitude are integrals along the circle. With z as the height above the sphere's equator, a and
+// b as the radii, and w = b/a * sqrt(1 + (a^2/b^2 - 1) * z^2):
+// - the length is a times the integral of w
+// - the longitude lags behind the sphere's by the integral of (1 - w) / (1 - z^2), times the cosine
+//   of the highest latitude that the circle reaches.
+import arrays
+import ../math/fixed { Fixed, Vector, mul, one }
+import ../math/trig
+
+// Terms that are smaller than this are left out. It's 2^-19 mm around the largest globe.
+const negligible: Fixed = one >> 82
+
+// The flattest globe needs 35 terms, and Earth needs 11.
+const max_terms = 40
+
+// A polynomial in z^2, with the constant first.
+type Series { terms: [Fixed; max_terms], size: Int } where 1 <= size <= max_terms
+
+// A place on a great circle: its z, and the rate at which z grows along the circle.
+pub data Station { height: Fixed, climb: Fixed }
+
+// A part of a great circle.
+pub data Arc {
+  start: Station,
+  end: Station,
+  sweep: Fixed,     // The angle from start to end.
+  clairaut: Fixed,  // cos(latitude) * sin(heading), which is the same all along a great circle.
+}
+
+// Entry j is 1 / 2j, apart from the first.
+const half_reciprocals: [Fixed; max_terms] = arrays.filled_by(j => one / max(2 * j, 1))
+
+// Integrates the polynomial along an arc. Each power's integral I(j) follows from the one below:
+//   2j * I(j) = (2j - 1) * peak * I(j - 1) - [z^(2j - 1) * climb] from start to end
+// where peak is the largest z^2 on the circle. Unlike the usual Fourier series, this needs no
+// division by the peak, so the equator isn't a special case.
+fn Series.integral(self, arc: Arc) -> Fixed {
+  peak = one - mul(arc.clairaut, arc.clairaut)
+  start_square = mul(arc.start.height, arc.start.height)
+  end_square = mul(arc.end.height, arc.end.height)
+
+  var weight = @terms[@size - 1], at_start: Fixed = 0, at_end: Fixed = 0
+  for j in reverse 1..@size {
+    share = mul(weight, half_reciprocals[j])
+    at_start = mul(at_start, start_square) + share
+    at_end = mul(at_end, end_square) + share
+    weight = @terms[j - 1] + mul(peak, weight - share)
+  }
+
+  mul(weight, arc.sweep)
+    + mul(at_start, mul(arc.start.height, arc.start.climb))
+    - mul(at_end, mul(arc.end.height, arc.end.climb))
+}
+
+pub type Ellipsoid { axis_ratio: Fixed, length_series: Series, lag_series: Series }
+
+// The polar radius may be up to a tenth shorter than the equatorial one.
+pub fn is_slightly_flattened(equatorial: Int, polar: Int) -> Bool {
+  0 < polar <= equatorial and equatorial - polar <= equatorial / 10
+}
+
+pub fn Ellipsoid.new(equatorial: Int, polar: Int) -> Ellipsoid {
+  require is_slightly_flattened(equatorial, polar)
+
+  axis_ratio = fixed.ratio(polar, equatorial)
+  inverse_ratio = fixed.ratio(equatorial, polar)
+  bulge = mul(inverse_ratio, inverse_ratio) - one
+
+  // The length's terms are those of the binomial series. Dividing 1 - w by 1 - z^2 gives their
+  // running totals.
+  var length_terms = [Fixed(0); max_terms], lag_terms = [Fixed(0); max_terms]
+  var term = axis_ratio, total: Fixed = 0
+  for j in 0..max_terms {
+    total += term
+    length_terms[j] = term
+    lag_terms[j] = one - total
+    term = mul(term, bulge) * (1 - 2 * j) / (2 * j + 2)
+  }
+
+  Ellipsoid { axis_ratio, length_series: trimmed(length_terms), lag_series: trimmed(lag_terms) }
+}
+
+fn trimmed(terms: [Fixed; max_terms]) -> Series {
+  var size = 1
+  while terms[size].abs() >= negligible { size += 1 }
+  Series { terms, size }
+}
+
+// Returns the length of the path that matches an arc, in equatorial radii.
+pub fn Ellipsoid.length(self, arc: Arc) -> Fixed { @length_series.integral(arc) }
+
+// Returns how much less longitude the path covers than the arc does.
+pub fn Ellipsoid.lag(self, arc: Arc) -> Fixed { mul(arc.clairaut, @lag_series.integral(arc)) }
+
+// Returns the cosine (x) and sine (y) of the sphere's latitude that matches one in nanodegrees.
+// Opposite latitudes give exactly opposite sines.
+pub fn Ellipsoid.sphere_latitude(self, latitude: Int) -> Vector {
+  normal = trig.direction_of(trig.radians(latitude.abs()))
+  squashed = Vector { x: normal.x, y: mul(normal.y, @axis_ratio) }
+  polar = squashed.polar() else panic("a sine and its cosine aren't both 0")
+  Vector { x: polar.direction.x, y: polar.direction.y * latitude.sign() }
+}
