@@ -1,0 +1,86 @@
+fn at(latitude: Int, longitude: Int) -> Point {
+  Point { latitude: latitude * degree, longitude: longitude * degree }
+}
+
+fn leg_of(length_mm: Int, start_heading: Int, final_heading: Int) -> Leg {
+  Leg { length_mm, start_heading: start_heading * degree, final_heading: final_heading * degree }
+}
+
+// These are WGS 84's published 10,018,754.171 m and 10,001,965.729 m.
+const quarter_equator = 10_018_754_171
+const quarter_meridian = 10_001_965_729
+
+// Vincenty's formulae are often checked with this leg, from Flinders Peak to Buninyong. Geoscience
+// Australia gives 54,972.271 m, at 306°52'05.37", and 127°10'25.07" for the way back.
+test "a published leg" {
+  leg = earth.leg(Point(-37_951_033_417, 144_424_867_889), Point(-37_652_821_139, 143_926_495_528))
+  expect leg.length_mm == 54_972_271
+  expect (leg.start_heading - 306_868_158_333).abs() < 1_500
+  expect (leg.final_heading - 307_173_630_556).abs() < 1_500
+}
+
+test "legs along the equator and a meridian" {
+  expect earth.leg(at(0, 0), at(0, 90)) == leg_of(quarter_equator, 90, 90)
+  expect earth.leg(at(0, -135), at(0, 135)) == leg_of(quarter_equator, 270, 270)
+  expect earth.leg(at(0, 20), at(90, 20)) == leg_of(quarter_meridian, 0, 0)
+  expect earth.leg(at(0, 20), at(-90, 20)) == leg_of(quarter_meridian, 180, 180)
+}
+
+test "a heading at a pole is the one just short of it, on the meridian that it was given with" {
+  expect earth.leg(at(90, 0), at(0, 30)) == leg_of(quarter_meridian, 150, 180)
+  expect earth.leg(at(-90, 0), at(0, 30)) == leg_of(quarter_meridian, 30, 0)
+  expect earth.leg(at(0, 30), at(90, 0)) == leg_of(quarter_meridian, 0, 330)
+  expect earth.leg(at(-90, 0), at(90, 30)) == leg_of(2 * quarter_meridian, 0, 30)
+  expect earth.leg(at(90, 30), at(-90, 0)) == leg_of(2 * quarter_meridian, 210, 180)
+}
+
+test "exactly opposite points are joined over the north pole" {
+  latitude = each(0, 1, -45, 89)
+  expect earth.leg(at(latitude, 10), at(-latitude, -170)) == leg_of(2 * quarter_meridian, 0, 180)
+}
+
+test "identical points are zero apart" {
+  (from, to) = each(
+    (at(12, 34), at(12, 34)),
+    (at(12, 180), at(12, -180)),
+    (at(90, 0), at(90, 77)),
+    (at(-90, -10), at(-90, 170)),
+  )
+
+  expect earth.leg(from, to) == leg_of(0, 0, 0)
+  expect earth.distance_mm(from, to) == 0
+}
+
+test "points that are under half a millimeter apart still have headings" {
+  expect earth.leg(Point(0, 0), Point(0, -1)) == leg_of(0, 270, 270)
+  expect earth.leg(Point(5, 0), Point(4, 0)) == leg_of(0, 180, 180)
+  expect earth.leg(Point(90 * degree - 1, 0), Point(90 * degree - 1, 2))
+    == Leg { length_mm: 0, start_heading: 90 * degree - 1, final_heading: 90 * degree + 1 }
+}
+
+test "any Int is a longitude" {
+  from = Point(degree, Int.min_value())
+  to = Point(0, Int.max_value())
+  expect earth.leg(from, to)
+    == earth.leg(Point(degree, -316_854_775_808), Point(0, 316_854_775_807))
+}
+
+expect Point(90 * degree + 1, 0) fails BadLatitude { latitude: 90_000_000_001 }
+expect Point(Int.min_value(), 0) fails BadLatitude { .. }
+
+test "radii are checked" {
+  expect Globe(0, 0) fails :not_positive
+  expect Globe(10, Int.min_value()) fails :not_positive
+  expect Globe(max_radius_mm + 1, max_radius_mm) fails :too_large
+  expect Globe(1000, 1001) fails :not_slightly_flattened
+  expect Globe(1000, 899) fails :not_slightly_flattened
+  expect Globe(1000, 900).polar_radius_mm == 900
+}
+
+test "the smallest and largest globes are measured to the millimeter" {
+  expect Globe(1, 1).distance_mm(at(0, 0), at(0, 180)) == 3
+
+  // This is pi * 2^61.
+  largest = Globe(max_radius_mm, max_radius_mm)
+  expect largest.distance_mm(at(0, 0), at(0, 180)) == 7_244_019_458_077_122_842
+}
