@@ -84,3 +84,29 @@ test "the smallest and largest globes are measured to the millimeter" {
   largest = Globe(max_radius_mm, max_radius_mm)
   expect largest.distance_mm(at(0, 0), at(0, 180)) == 7_244_019_458_077_122_842
 }
+
+// Karney's "Algorithms for geodesics" works this leg in its section 5. It's 19,989,832.828 m there,
+// and half a millimeter shorter here because the polar radius is rounded down.
+test "a published leg between nearly opposite points" {
+  leg = earth.leg(at(-30, 0), Point(29_900_000_000, 179_800_000_000))
+  expect leg.length_mm == 19_989_832_827
+  expect (leg.start_heading - 161_890_524_736).abs() < 500
+  expect (leg.final_heading - 18_090_737_246).abs() < 500
+}
+
+test "the equator is the shortest path up to 1 - f of a half turn, and then the path turns north" {
+  flattest = Globe(10_000_000_000, 9_000_000_000)
+  expect flattest.leg(at(0, 0), at(0, 162)) == leg_of(28_274_333_882, 90, 90)
+
+  beyond = flattest.leg(at(0, 0), Point(0, 162 * degree + 1))
+  expect beyond.length_mm == 28_274_333_882
+  expect beyond.start_heading < 90 * degree
+  expect beyond.final_heading == 180 * degree - beyond.start_heading
+}
+
+test "of two paths that are equally short, both directions take the northern one" {
+  from = at(each(0, -30), 0)
+  to = Point(-from.latitude, 179_800_000_000)
+  expect earth.leg(from, to).start_heading < 90 * degree
+  expect earth.leg(to, from).start_heading > 270 * degree
+}

@@ -21,6 +21,9 @@ pub type Attempt = Trial<Path>
 // A span on the auxiliary sphere. Each latitude is its cosine (x) and sine (y).
 data Ends { south: Vector, north: Vector, gap: Fixed }
 
+const due_north = Vector { x: one, y: 0 }
+const due_east = Vector { x: 0, y: one }
+
 // A miss turns the headings by about miss / sin(sweep), so a path has settled when that's under
 // 2^-52 radians, or 1/80,000 of a nanodegree. Where the sine is tiny, the miss only has to be under
 // 2^-80, which is as well as the series know it.
@@ -39,7 +42,25 @@ pub fn find(shape: Ellipsoid, span: Span) -> Attempt? {
 
   if span.south == -90 * degree and span.north == 90 * degree { return pole_to_pole(shape, ends) }
 
+  if span.south == -span.north and needs_half_turn(shape, ends) {
+    // Two paths are equally short, and this finds the northern one, by its angle north of east.
+    return search.bracket(0, trig.quarter_turn, angle => {
+      bearing = trig.direction_of(angle)
+      try_half_turn(shape, ends, Vector { x: bearing.y, y: bearing.x })
+    })
+  }
+
+  // Between nearly opposite points, a small change in the gap swings the circle right around, and
+  // the iteration stalls.
   search.iterate(ends.gap, ends.gap, trig.half_turn, gap => try_sphere_gap(shape, ends, gap))
+    else search.bracket(ends.gap, trig.half_turn, gap => try_sphere_gap(shape, ends, gap))
+}
+
+// Between opposite latitudes, the circles that cover less than a half turn get no further than the
+// half circle that leaves due east. Any longer gap takes a half circle with another heading.
+fn needs_half_turn(shape: Ellipsoid, ends: Ends) -> Bool {
+  due_east_attempt = try_half_turn(shape, ends, due_east)
+  due_east_attempt.miss <= due_east_attempt.tolerance
 }
 
 // Every meridian is a shortest path, and this is the one that the south pole was given with.
@@ -59,7 +80,7 @@ fn try_sphere_gap(shape: Ellipsoid, ends: Ends, sphere_gap: Fixed) -> Attempt {
 
   // This points along the circle, and its length is the sine of the sweep.
   course = Vector { x: denoised(cosine_sine - mul(sine_cosine, turn.x)), y: mul(north.x, turn.y) }
-  polar = course.polar() else return try_half_turn(shape, ends, due_north)
+  polar = course.polar() else return try_half_turn(shape, ends, due_east)
   sweep = Vector { x: mul(south.y, north.y) + mul(mul(south.x, north.x), turn.x), y: polar.length }
   climb = mul(south.x, polar.direction.x)
   arc = Arc {
@@ -82,8 +103,6 @@ fn try_sphere_gap(shape: Ellipsoid, ends: Ends, sphere_gap: Fixed) -> Attempt {
 fn denoised(difference: Fixed) -> Fixed {
   if difference.abs() <= 8 { 0 } else { difference }
 }
-
-const due_north = Vector { x: one, y: 0 }
 
 // Tries the half circle that leaves at this heading. The latitudes have to be exactly opposite, so
 // that every half circle from one ends at the other.

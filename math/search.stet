@@ -41,6 +41,38 @@ pub fn iterate<T: Plain>(
   none
 }
 
+// Closes in from both sides on a zero between low and high, trying high first. It's slower than
+// iterating, but settles on any continuous function, however steep or flat. Returns none if the
+// two sides meet without settling.
+pub fn bracket<T: Plain>(low: Fixed, high: Fixed, probe: fn(Fixed) -> Trial<T>) -> Trial<T>? {
+  claim if result is some(trial) { trial.is_settled() }
+
+  at_high = probe(high)
+  if at_high.is_settled() { return at_high }
+
+  var below = low, above = high, at = low
+  var last_at = high, last_miss = at_high.miss, best_miss = at_high.miss
+  loop {
+    trial = probe(at)
+    if trial.is_settled() { return trial }
+    if trial.miss < 0 { below = at } else { above = at }
+    if above - below < 2 { return none }
+
+    // The secant is only followed while it halves the miss, and otherwise the range is halved. Both
+    // have at most 124 bits to lose, so a search takes a few hundred trials at worst.
+    var next = below + (above - below) / 2
+    if has_halved(trial.miss, best_miss) {
+      best_miss = trial.miss
+      if secant_step(at - last_at, last_miss, trial.miss) is some(step)
+          and below < at + step < above {
+        next = at + step
+      }
+    }
+
+    (last_at, last_miss, at) = (at, trial.miss, next)
+  }
+}
+
 fn has_halved(miss: Fixed, earlier_miss: Fixed) -> Bool { 2 * miss.abs() <= earlier_miss.abs() }
 
 // Returns the step that would reach zero, if the function kept the slope that the last step showed.

@@ -40,3 +40,40 @@ test "an iteration that's still closing in when its steps run out gives no answe
 
   expect found is none and miss > tolerance
 }
+
+// This is level, apart from a ramp at 1/3 that's 2^-33 wide.
+fn steep(at: Fixed) -> Trial<Fixed> {
+  trial_at(at, (at - one / 3).clamp(-(one >> 34), one >> 34) << 30)
+}
+
+// This is a cubic that's level where it crosses zero, at 1/3.
+fn flat(at: Fixed) -> Trial<Fixed> {
+  offset = at - one / 3
+  trial_at(at, mul(mul(offset, offset), offset))
+}
+
+test "bracketing settles where iterating stalls" {
+  expect iterate(0, 0, one, steep) is none
+  expect bracket(0, one, steep) is some(trial) and (trial.found - one / 3).abs() <= one >> 110
+
+  expect iterate(0, 0, one, flat) is none
+  expect bracket(0, one, flat) is some(trial) and (trial.found - one / 3).abs() <= one >> 26
+}
+
+test "bracketing finds a zero at either end, and prefers the high one" {
+  expect bracket(one / 2, one, gentle)?.found == one / 2
+  expect bracket(0, one / 2, gentle)?.found == one / 2
+  expect bracket(0, one, at => trial_at(at, 0))?.found == one
+}
+
+test "bracketing gives no answer if there's no zero" {
+  var probes = 0
+  found = bracket(0, one, at => {
+    probes += 1
+    broken(at)
+  })
+
+  expect found is none and probes < 130
+  expect bracket(0, one / 4, gentle) is none
+  expect bracket(one * 3 / 4, one, gentle) is none
+}
