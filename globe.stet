@@ -5,6 +5,7 @@ pub module
 
 import ./geodesic/ellipsoid { Ellipsoid }
 import ./geodesic/shortest { Attempt, Span }
+import ./geodesic/track { Track }
 import ./math/fixed
 import ./math/trig
 
@@ -99,6 +100,35 @@ pub fn Globe.leg(self, from: Point, to: Point) -> Leg fails Unsettled {
     start_heading: if layout.is_reversed { at_north } else { at_south },
     final_heading: if layout.is_reversed { at_south } else { at_north },
   }
+}
+
+pub type Parts = Int where it >= 1
+
+// Cuts the shortest path into parts of equal length, and returns the parts + 1 points at their
+// ends. The first is `from` and the last is `to`, just as they were given. The others are rounded
+// to the nearest nanodegree, and their longitudes are from -180 degrees up to 180.
+pub fn Globe.waypoints(self, from: Point, to: Point, parts: Parts) -> List<Point> fails Unsettled {
+  var points: List<Point> = [from]
+  if lay_out(from, to) is some(layout) {
+    course = Track(@shape, layout.span, @solve(layout.span), parts)
+    south = if layout.is_reversed { to } else { from }
+    for step in 1..parts {
+      from_south = if layout.is_reversed { parts - step } else { step }
+      place = course.place(@shape, from_south) else fail Unsettled {}
+      eastward = if layout.is_mirrored { -place.eastward } else { place.eastward }
+      points.push(Point { latitude: place.latitude, longitude: east_of(south, eastward) })
+    }
+  } else {
+    points.grow_by(parts - 1, Point { ..from, longitude: east_of(from, 0) })
+  }
+
+  points.push(to)
+  points
+}
+
+// Returns the longitude that's this far east of a point, from -180 degrees up to 180.
+fn east_of(point: Point, eastward: Int) -> Int {
+  (point.longitude.floor_mod(full_turn) + eastward + half_turn).floor_mod(full_turn) - half_turn
 }
 
 fn Globe.solve(self, span: Span) -> Attempt { shortest.find(@shape, span) else fail Unsettled {} }

@@ -110,3 +110,34 @@ test "of two paths that are equally short, both directions take the northern one
   expect earth.leg(from, to).start_heading < 90 * degree
   expect earth.leg(to, from).start_heading > 270 * degree
 }
+
+test "waypoints along the equator cross the date line" {
+  eastward = [at(0, 160), at(0, 170), at(0, -180), at(0, -170), at(0, 200)]
+  expect earth.waypoints(at(0, 160), at(0, 200), 4) == eastward
+  expect earth.waypoints(at(0, 200), at(0, 160), 4) == eastward.reversed()
+}
+
+test "waypoints along a meridian are spaced by length, and not by latitude" {
+  halfway = earth.waypoints(at(0, 7), at(90, 0), 2)[1]
+  expect halfway == Point(45_144_317_708, 7 * degree)  // From mpmath.
+  expect earth.distance_mm(at(0, 7), halfway) == earth.distance_mm(halfway, at(90, 0))
+}
+
+test "waypoints pass over a pole" {
+  sphere = Globe(1_000_000, 1_000_000)
+  side = each(1, -1)
+  points = sphere.waypoints(at(side * 70, 10), at(side * 70, -170), 4)
+  expect points[1] == at(side * 80, 10) and points[3] == at(side * 80, -170)
+  expect points[2].latitude == side * 90 * degree
+}
+
+test "waypoints from pole to pole follow the south pole's meridian" {
+  expect earth.waypoints(at(-90, 20), at(90, 50), 2)[1] == at(0, 20)
+  expect earth.waypoints(at(90, 50), at(-90, 20), 2)[1] == at(0, 20)
+}
+
+test "one part has only its ends, and identical points repeat" {
+  expect earth.waypoints(at(1, 2), at(3, 400), 1) == [at(1, 2), at(3, 400)]
+  expect earth.waypoints(at(90, 361), at(90, 5), 3)
+    == [at(90, 361), at(90, 1), at(90, 1), at(90, 5)]
+}

@@ -104,3 +104,10 @@ pub fn Ellipsoid.sphere_latitude(self, latitude: Int) -> Vector {
   polar = squashed.polar() else panic("a sine and its cosine aren't both 0")
   Vector { x: polar.direction.x, y: polar.direction.y * latitude.sign() }
 }
+
+// Undoes sphere_latitude, to the nearest nanodegree.
+pub fn Ellipsoid.latitude(self, on_sphere: Vector) -> Int {
+  normal = Vector { x: mul(on_sphere.x, @axis_ratio), y: on_sphere.y }
+  polar = normal.polar() else panic("a sine and its cosine aren't both 0")
+  trig.to_nanodegrees(trig.angle_of(polar.direction))
+}

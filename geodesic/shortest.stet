@@ -50,10 +50,9 @@ pub fn find(shape: Ellipsoid, span: Span) -> Attempt? {
     })
   }
 
-  // Between nearly opposite points, a small change in the gap swings the circle right around, and
-  // the iteration stalls.
-  search.iterate(ends.gap, ends.gap, trig.half_turn, gap => try_sphere_gap(shape, ends, gap))
-    else search.bracket(ends.gap, trig.half_turn, gap => try_sphere_gap(shape, ends, gap))
+  // Between nearly opposite points, a small change in the gap swings the circle right around. There
+  // the iteration stalls, and the search falls back on bracketing.
+  search.solve(ends.gap, ends.gap, trig.half_turn, gap => try_sphere_gap(shape, ends, gap))
 }
 
 // Between opposite latitudes, the circles that cover less than a half turn get no further than the

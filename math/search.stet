@@ -7,13 +7,25 @@ pub data Trial<T: Plain> { found: T, miss: Fixed, tolerance: Fixed }
 
 pub fn Trial.is_settled(self) -> Bool { -@tolerance <= @miss <= @tolerance }
 
+// Iterates from the guess, and if that stalls, brackets the zero between low and high.
+pub fn solve<T: Plain>(
+  guess: Fixed,
+  low: Fixed,
+  high: Fixed,
+  probe: fn(Fixed) -> Trial<T>,
+) -> Trial<T>? {
+  claim if result is some(trial) { trial.is_settled() }
+
+  iterate(guess, low, high, probe) else bracket(low, high, probe)
+}
+
 // An iteration that's working settles in half as many steps, even on the flattest globe.
 const max_iterations = 16
 
 // Iterates from a guess, for a function whose slope is close to 1. The first step takes it to be 1,
 // and the others follow the secant through the last two trials. Returns none as soon as it stalls,
 // or steps outside low..=high.
-pub fn iterate<T: Plain>(
+fn iterate<T: Plain>(
   guess: Fixed,
   low: Fixed,
   high: Fixed,

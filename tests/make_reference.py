@@ -67,6 +67,10 @@ class Geodesic:
         lag = integral(lambda s: (1 - self.ratio**2) / (1 + self.stretch(s)), self.start, arc)
         return omega - self.start_omega - self.sin_alpha0 * lag
 
+    def latitude(self, arc):
+        cos_beta = hypot(self.sin_alpha0, self.cos_alpha0 * cos(arc))
+        return atan2(self.cos_alpha0 * sin(arc), self.ratio * cos_beta)
+
     def crossing(self, latitude):
         """Returns the arc and the heading at which it first reaches a latitude going north."""
         sin_beta, cos_beta = reduced(self.ratio, latitude)
@@ -93,7 +97,10 @@ def solve(a, b, latitude1, latitude2, gap):
 
 
 def answer(a, b, latitude1, latitude2, gap):
-    """Returns the length in mm and the headings in nanodegrees, from longitude 0 to gap."""
+    """Returns the length, both headings, and the latitude and longitude a third of the way along.
+
+    The leg runs from longitude 0 to gap. Lengths are in mm, and angles in nanodegrees.
+    """
     swapped = (abs(latitude1), latitude1) < (abs(latitude2), latitude2)
     if swapped:
         latitude1, latitude2, gap = latitude2, latitude1, -gap
@@ -104,7 +111,13 @@ def answer(a, b, latitude1, latitude2, gap):
     headings = [atan2(east * sin(h), north * cos(h)) * HALF / pi for h in (line.heading, last_heading)]
     if swapped:
         headings = [h + HALF for h in reversed(headings)]
-    return [a * line.length(end), *(h % TURN for h in headings)]
+
+    length = line.length(end)
+    target = length * (2 if swapped else 1) / 3
+    arc = bisect(lambda s: line.length(s) - target, line.start, end)
+    latitude = north * line.latitude(arc) * HALF / pi
+    longitude = east * line.longitude(arc) * HALF / pi - (gap if swapped else 0)
+    return [a * length, *(h % TURN for h in headings), latitude, longitude]
 
 
 def draw(rng):

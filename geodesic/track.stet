@@ -1,0 +1,75 @@
+// Finds evenly spaced places along a shortest path.
+import ../math/fixed { Fixed, Vector, mul, one }
+import ../math/search { Trial }
+import ../math/trig
+import ./ellipsoid { Arc, Ellipsoid, Station }
+import ./shortest { Attempt, Path, Span }
+
+// A path that's cut into parts of equal length.
+pub type Track {
+  path: Path,
+  start_latitude: Vector,  // On the auxiliary sphere.
+  part_length: Fixed,
+  mean_part_sweep: Fixed,
+}
+
+// A latitude, and how far east it is of the path's start, in nanodegrees.
+pub data Place { latitude: Int, eastward: Int }
+
+// The start of a path as far as some place, and the cosine (x) and sine (y) of its sweep.
+data Portion { arc: Arc, sweep: Vector }
+
+// In equatorial radii. On the ground, it's 1/80,000 of a nanodegree.
+const tolerance: Fixed = one >> 52
+
+pub fn Track.new(shape: Ellipsoid, span: Span, attempt: Attempt, parts: Int) -> Track {
+  require parts >= 1
+
+  Track {
+    path: attempt.found,
+    start_latitude: shape.sphere_latitude(span.south),
+    part_length: shortest.length(shape, attempt) / parts,
+    mean_part_sweep: attempt.found.arc.sweep / parts,
+  }
+}
+
+// Returns the place that's a number of parts along, or none if the search for it doesn't settle.
+pub fn Track.place(self, shape: Ellipsoid, parts: Int) -> Place? {
+  length = @part_length * parts
+  trial = try search.solve(@mean_part_sweep * parts, 0, @path.arc.sweep, sweep => {
+    portion = @portion(sweep)
+    Trial { found: portion, miss: shape.length(portion.arc) - length, tolerance }
+  })
+
+  @end_of(shape, trial.found)
+}
+
+fn Track.portion(self, angle: Fixed) -> Portion {
+  start = @path.arc.start
+  sweep = trig.direction_of(angle)
+  end = Station {
+    height: mul(start.height, sweep.x) + mul(start.climb, sweep.y),
+    climb: mul(start.climb, sweep.x) - mul(start.height, sweep.y),
+  }
+
+  Portion { arc: Arc { ..@path.arc, end, sweep: angle }, sweep }
+}
+
+fn Track.end_of(self, shape: Ellipsoid, portion: Portion) -> Place {
+  // This is the place as seen from above the north pole, with the start's meridian along x.
+  departure = @path.departure
+  from_axis = Vector {
+    x: mul(@start_latitude.x, portion.sweep.x)
+      - mul(mul(@start_latitude.y, departure.x), portion.sweep.y),
+    y: mul(departure.y, portion.sweep.y),
+  }
+
+  height = portion.arc.end.height
+  polar = from_axis.polar()
+    else return Place { latitude: 90 * trig.degree * Int(height.sign()), eastward: 0 }
+
+  Place {
+    latitude: shape.latitude(Vector { x: polar.length, y: height }),
+    eastward: trig.to_nanodegrees(trig.angle_of(polar.direction) - shape.lag(portion.arc)),
+  }
+}
