@@ -1,0 +1,31 @@
+// Times each kind of call on Earth.
+import globe { Point, degree, earth }
+import random
+import extra/timing
+
+// Returns legs whose ends are up to this far from the same place, or from opposite places.
+fn legs(spread: Int, is_opposite: Bool = false) -> timing.Inputs<(Point, Point)> {
+  var rng = random.new(1)
+  timing.inputs(List.filled_by(1000, _ => {
+    from = Point(rng.below(160 * degree) - 80 * degree, rng.below(360 * degree))
+    latitude =
+      (if is_opposite { -from.latitude } else { from.latitude }) + rng.below(spread) - spread / 2
+    longitude = from.longitude + rng.below(spread) + if is_opposite { 180 * degree } else { 0 }
+    (from, Point((latitude + 90 * degree).floor_mod(180 * degree) - 90 * degree, longitude))
+  }))
+}
+
+fn main() {
+  anywhere = legs(360 * degree)
+  coastal = legs(degree)
+  opposite = legs(degree / 10, is_opposite: true)
+  report = timing.run((edit bench) => {
+    bench.time("distance", anywhere, ((from, to)) => earth.distance_mm(from, to))
+    bench.time("leg", anywhere, ((from, to)) => earth.leg(from, to))
+    bench.time("short leg", coastal, ((from, to)) => earth.leg(from, to))
+    bench.time("nearly opposite leg", opposite, ((from, to)) => earth.leg(from, to))
+    bench.time("100 waypoints", anywhere, ((from, to)) => earth.waypoints(from, to, 101))
+  })
+
+  Console.print(report.text())
+}
