@@ -8,7 +8,7 @@
 // - the longitude lags behind the sphere's by the integral of (1 - w) / (1 - z^2), times the cosine
 //   of the highest latitude that the circle reaches.
 import arrays
-import ../math/fixed { Fixed, Vector, mul, one }
+import ../math/fixed { Fixed, Vector, mul, narrow, narrow_mul, one }
 import ../math/trig
 
 // Terms that are smaller than this are left out. It's 2^-19 mm around the largest globe.
@@ -17,8 +17,14 @@ const negligible: Fixed = one >> 82
 // The flattest globe needs 35 terms, and Earth needs 11.
 const max_terms = 40
 
-// A polynomial in z^2, with the constant first.
-type Series { terms: [Fixed; max_terms], size: Int } where 1 <= size <= max_terms
+// Most terms are so small that an Int holds all the bits of them that matter. A term under this is
+// kept without its lowest few bits, as a count of 2^-87.
+const small: Fixed = one >> 25
+const dropped_bits = 35
+
+// A polynomial in z^2, with the constant first. The terms from wide_size on are in small_terms.
+type Series { terms: [Fixed; max_terms], small_terms: [Int; max_terms], wide_size: Int, size: Int }
+  where 1 <= wide_size <= size <= max_terms
 
 // A place on a great circle: its z, and the rate at which z grows along the circle.
 pub data Station { height: Fixed, climb: Fixed }
@@ -33,6 +39,7 @@ pub data Arc {
 
 // Entry j is 1 / 2j, apart from the first.
 const half_reciprocals: [Fixed; max_terms] = arrays.filled_by(j => one / max(2 * j, 1))
+const narrow_half_reciprocals: [Int; max_terms] = arrays.map(half_reciprocals, x => narrow(x))
 
 // Integrates the polynomial along an arc. Each power's integral I(j) follows from the one below:
 //   2j * I(j) = (2j - 1) * peak * I(j - 1) - [z^(2j - 1) * climb] from start to end
@@ -43,15 +50,27 @@ fn Series.integral(self, arc: Arc) -> Fixed {
   start_square = mul(arc.start.height, arc.start.height)
   end_square = mul(arc.end.height, arc.end.height)
 
-  var weight = @terms[@size - 1], at_start: Fixed = 0, at_end: Fixed = 0
-  for j in reverse 1..@size {
+  // The two loops take the same steps, but a narrow step costs a quarter as much.
+  var small_carry = 0, small_at_start = 0, small_at_end = 0
+  for j in reverse @wide_size..@size {
+    weight = @small_terms[j] + small_carry
+    share = narrow_mul(weight, narrow_half_reciprocals[j])
+    small_at_start = narrow_mul(small_at_start, narrow(start_square)) + share
+    small_at_end = narrow_mul(small_at_end, narrow(end_square)) + share
+    small_carry = narrow_mul(weight - share, narrow(peak))
+  }
+
+  var carry = i128(small_carry) << dropped_bits
+  var at_start = i128(small_at_start) << dropped_bits, at_end = i128(small_at_end) << dropped_bits
+  for j in reverse 1..@wide_size {
+    weight = @terms[j] + carry
     share = mul(weight, half_reciprocals[j])
     at_start = mul(at_start, start_square) + share
     at_end = mul(at_end, end_square) + share
-    weight = @terms[j - 1] + mul(peak, weight - share)
+    carry = mul(weight - share, peak)
   }
 
-  mul(weight, arc.sweep)
+  mul(@terms[0] + carry, arc.sweep)
     + mul(at_start, mul(arc.start.height, arc.start.climb))
     - mul(at_end, mul(arc.end.height, arc.end.climb))
 }
@@ -85,9 +104,16 @@ pub fn Ellipsoid.new(equatorial: Int, polar: Int) -> Ellipsoid {
 }
 
 fn trimmed(terms: [Fixed; max_terms]) -> Series {
-  var size = 1
-  while terms[size].abs() >= negligible { size += 1 }
-  Series { terms, size }
+  var wide_size = 1
+  while terms[wide_size].abs() >= small { wide_size += 1 }
+
+  var size = wide_size, small_terms = [0; max_terms]
+  while terms[size].abs() >= negligible {
+    small_terms[size] = Int(terms[size] >> dropped_bits)
+    size += 1
+  }
+
+  Series { terms, small_terms, wide_size, size }
 }
 
 // Returns the length of the path that matches an arc, in equatorial radii.

@@ -12,11 +12,14 @@ pub const one: Fixed = 1 << fraction_bits
 
 const low_mask: i128 = (1 << half_bits) - 1
 
+// Returns the high half of a number from -4 up to 4, which has 61 fraction bits.
+pub inline fn narrow(x: Fixed) -> Int { Int(x >> half_bits) }
+
 // Multiplies two numbers from -4 up to 4. The result is less than two units too low, since the
 // product of the low halves is left out. Multiplying by 0, 1 or -1 is exact.
 pub inline fn mul(a: Fixed, b: Fixed) -> Fixed {
-  a_high = Int(a >> half_bits)
-  b_high = Int(b >> half_bits)
+  a_high = narrow(a)
+  b_high = narrow(b)
   crossed = i128(a_high) * Int(b & low_mask) + i128(b_high) * Int(a & low_mask)
   i128(a_high) * b_high + (crossed >> half_bits)
 }
@@ -94,7 +97,7 @@ const inverse_sqrt_seeds: [u16; 513] = arrays.filled_by(i => u16(((1 << 31) / (2
 // Returns 1 / sqrt(x), for x from about 1/4 to 2. Each of Newton's steps doubles the number of
 // correct bits, so only the last has to be wide.
 inline fn inverse_sqrt(x: Fixed) -> Fixed {
-  narrow_x = Int(x >> half_bits)
+  narrow_x = narrow(x)
   var root = Int(inverse_sqrt_seeds[narrow_x >> (half_bits - 8)]) << (half_bits - 11)
   for _ in 0..3 {
     shortfall = (1 << half_bits) - narrow_mul(narrow_mul(narrow_x, root), root)
@@ -105,5 +108,5 @@ inline fn inverse_sqrt(x: Fixed) -> Fixed {
   wide_root + (mul(wide_root, one - mul(mul(x, wide_root), wide_root)) >> 1)
 }
 
-// Multiplies a by b, which has 61 fraction bits. The result has as many as a does.
+// Multiplies an Int by a high half. The result has the Int's scale.
 pub inline fn narrow_mul(a: Int, b: Int) -> Int { Int((i128(a) * b) >> half_bits) }
