@@ -122,6 +122,14 @@ pub fn Ellipsoid.length(self, arc: Arc) -> Fixed { @length_series.integral(arc) 
 // Returns how much less longitude the path covers than the arc does.
 pub fn Ellipsoid.lag(self, arc: Arc) -> Fixed { mul(arc.clairaut, @lag_series.integral(arc)) }
 
+// Returns about 1 / w, from the square of the cosine of a latitude on the sphere. That's how much
+// larger a small angle there is on the sphere than on the globe. It's only good enough for a guess.
+pub fn Ellipsoid.rough_stretch(self, cosine_square: Fixed) -> Fixed {
+  x = narrow_mul(narrow(one - mul(@axis_ratio, @axis_ratio)), narrow(cosine_square))
+  square = narrow_mul(x, x)
+  one + (i128(x / 2 + square / 8 * 3 + narrow_mul(square, x) / 16 * 5) << fixed.half_bits)
+}
+
 // Returns the cosine (x) and sine (y) of the sphere's latitude that matches one in nanodegrees.
 // Opposite latitudes give exactly opposite sines.
 pub fn Ellipsoid.sphere_latitude(self, latitude: Int) -> Vector {

@@ -3,7 +3,7 @@
 // the lag, and the search is for how much more. Any arc of up to a half turn that gets the
 // longitude right is a shortest path.
 import ../math/fixed { Fixed, Vector, mul, one }
-import ../math/search { Trial }
+import ../math/search { Guess, Trial }
 import ../math/trig { degree }
 import ./ellipsoid { Arc, Ellipsoid, Station }
 
@@ -52,7 +52,20 @@ pub fn find(shape: Ellipsoid, span: Span) -> Attempt? {
 
   // Between nearly opposite points, a small change in the gap swings the circle right around. There
   // the iteration stalls, and the search falls back on bracketing.
-  search.solve(ends.gap, ends.gap, trig.half_turn, gap => try_sphere_gap(shape, ends, gap))
+  search.solve(
+    guess(shape, ends),
+    ends.gap,
+    trig.half_turn,
+    gap => try_sphere_gap(shape, ends, gap),
+  )
+}
+
+// On a short leg, the sphere's gap is the span's stretched. The lag then fades toward a half turn,
+// where the path crosses a pole.
+fn guess(shape: Ellipsoid, ends: Ends) -> Guess {
+  stretch = shape.rough_stretch(mul(ends.south.x, ends.north.x))
+  lag = mul(stretch - one, min(ends.gap, trig.half_turn - ends.gap))
+  Guess { at: ends.gap + lag, inverse_slope: stretch }
 }
 
 // Between opposite latitudes, the circles that cover less than a half turn get no further than the

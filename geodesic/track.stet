@@ -1,6 +1,6 @@
 // Finds evenly spaced places along a shortest path.
 import ../math/fixed { Fixed, Vector, mul, one }
-import ../math/search { Trial }
+import ../math/search { Guess, Trial }
 import ../math/trig
 import ./ellipsoid { Arc, Ellipsoid, Station }
 import ./shortest { Attempt, Path, Span }
@@ -36,7 +36,10 @@ pub fn Track.new(shape: Ellipsoid, span: Span, attempt: Attempt, parts: Int) -> 
 // Returns the place that's a number of parts along, or none if the search for it doesn't settle.
 pub fn Track.place(self, shape: Ellipsoid, parts: Int) -> Place? {
   length = @part_length * parts
-  trial = try search.solve(@mean_part_sweep * parts, 0, @path.arc.sweep, sweep => {
+  mean_sweep = @mean_part_sweep * parts
+  height = @portion(mean_sweep).arc.end.height
+  guess = Guess { at: mean_sweep, inverse_slope: shape.rough_stretch(one - mul(height, height)) }
+  trial = try search.solve(guess, 0, @path.arc.sweep, sweep => {
     portion = @portion(sweep)
     Trial { found: portion, miss: shape.length(portion.arc) - length, tolerance }
   })

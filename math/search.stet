@@ -1,15 +1,18 @@
 // Finds where a rising function crosses zero. A search either returns a trial that has settled, or
 // returns none.
-import ./fixed { Fixed }
+import ./fixed { Fixed, mul }
 
 // What was found at one input, how far that is above the target, and how far off it may be.
 pub data Trial<T: Plain> { found: T, miss: Fixed, tolerance: Fixed }
 
 pub fn Trial.is_settled(self) -> Bool { -@tolerance <= @miss <= @tolerance }
 
+// Where to start, and about how far the input has to move for each unit of miss.
+pub data Guess { at: Fixed, inverse_slope: Fixed }
+
 // Iterates from the guess, and if that stalls, brackets the zero between low and high.
 pub fn solve<T: Plain>(
-  guess: Fixed,
+  guess: Guess,
   low: Fixed,
   high: Fixed,
   probe: fn(Fixed) -> Trial<T>,
@@ -22,24 +25,23 @@ pub fn solve<T: Plain>(
 // An iteration that's working settles in half as many steps, even on the flattest globe.
 const max_iterations = 16
 
-// Iterates from a guess, for a function whose slope is close to 1. The first step takes it to be 1,
-// and the others follow the secant through the last two trials. Returns none as soon as it stalls,
-// or steps outside low..=high.
+// Iterates from a guess. The first step follows the guess's slope, and the others follow the secant
+// through the last two trials. Returns none as soon as it stalls, or steps outside low..=high.
 fn iterate<T: Plain>(
-  guess: Fixed,
+  guess: Guess,
   low: Fixed,
   high: Fixed,
   probe: fn(Fixed) -> Trial<T>,
 ) -> Trial<T>? {
   claim if result is some(trial) { trial.is_settled() }
 
-  var at = guess, step: Fixed = 0, last_miss: Fixed = 0
+  var at = guess.at, step: Fixed = 0, last_miss: Fixed = 0
   for iteration in 0..max_iterations {
     trial = probe(at)
     if trial.is_settled() { return trial }
 
     if iteration == 0 {
-      step = -trial.miss
+      step = -mul(trial.miss, guess.inverse_slope)
     } else {
       if not has_halved(trial.miss, last_miss) { return none }
       step = try secant_step(step, last_miss, trial.miss)

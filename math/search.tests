@@ -1,8 +1,10 @@
-import ./fixed { mul, one }
+import ./fixed { one }
 
 const tolerance: Fixed = one >> 80
 
 fn trial_at(at: Fixed, miss: Fixed) -> Trial<Fixed> { Trial { found: at, miss, tolerance } }
+
+fn guess_at(at: Fixed) -> Guess { Guess { at, inverse_slope: one } }
 
 // This crosses zero at 1/2.
 fn gentle(at: Fixed) -> Trial<Fixed> { trial_at(at, at + mul(at, at) / 8 - one / 32 * 17) }
@@ -13,13 +15,23 @@ fn broken(at: Fixed) -> Trial<Fixed> {
 }
 
 test "an iteration settles on a gentle curve" {
-  trial = iterate(each(0, one), 0, one, gentle) else panic("it should settle")
+  trial = iterate(guess_at(each(0, one)), 0, one, gentle) else panic("it should settle")
   expect (trial.found - one / 2).abs() <= tolerance
+}
+
+test "the right slope reaches the zero of a line in one step" {
+  var probes = 0
+  found = iterate(Guess { at: 0, inverse_slope: 2 * one }, 0, one, at => {
+    probes += 1
+    trial_at(at, at / 2 - one / 4)
+  })
+
+  expect found?.found == one / 2 and probes == 2
 }
 
 test "an iteration gives up when it stalls" {
   var probes = 0
-  found = iterate(0, 0, one, at => {
+  found = iterate(guess_at(0), 0, one, at => {
     probes += 1
     broken(at)
   })
@@ -28,12 +40,12 @@ test "an iteration gives up when it stalls" {
 }
 
 test "an iteration gives up when it would leave its range" {
-  expect iterate(0, 0, one / 4, gentle) is none
+  expect iterate(guess_at(0), 0, one / 4, gentle) is none
 }
 
 test "an iteration that's still closing in when its steps run out gives no answer" {
   var miss = one / 8
-  found = iterate(one, 0, one, at => {
+  found = iterate(guess_at(one), 0, one, at => {
     miss /= 3
     trial_at(at, miss)
   })
@@ -53,10 +65,10 @@ fn flat(at: Fixed) -> Trial<Fixed> {
 }
 
 test "bracketing settles where iterating stalls" {
-  expect iterate(0, 0, one, steep) is none
+  expect iterate(guess_at(0), 0, one, steep) is none
   expect bracket(0, one, steep) is some(trial) and (trial.found - one / 3).abs() <= one >> 110
 
-  expect iterate(0, 0, one, flat) is none
+  expect iterate(guess_at(0), 0, one, flat) is none
   expect bracket(0, one, flat) is some(trial) and (trial.found - one / 3).abs() <= one >> 26
 }
 
