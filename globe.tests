@@ -141,3 +141,16 @@ test "one part has only its ends, and identical points repeat" {
   expect earth.waypoints(at(90, 361), at(90, 5), 3)
     == [at(90, 361), at(90, 1), at(90, 1), at(90, 5)]
 }
+
+// These radii were tuned to put the gap just past the one where the paths part. The headings are
+// from tests/make_reference.py.
+test "headings are right near the poles, where two shortest paths have only just parted" {
+  (equatorial, polar, latitude, gap, heading) = each(
+    (8_412_247_859, 7_901_354_569, 89_999_999_990, 179_999_999_998, 89_999_999_663),
+    (8_580_269_412, 8_059_171_824, 89_999_999_990, 179_999_999_998, 89_999_994_583),
+    (8_586_075_536, 7_985_666_048, 89_999_999_000, 179_999_999_768, 89_999_999_498),
+  )
+
+  leg = Globe(equatorial, polar).leg(Point(-latitude, 0), Point(latitude, gap))
+  expect leg.start_heading == heading
+}

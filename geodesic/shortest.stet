@@ -127,10 +127,12 @@ fn try_half_turn(shape: Ellipsoid, ends: Ends, departure: Vector) -> Attempt {
     clairaut: mul(ends.south.x, departure.y),
   }
 
+  // Near the poles the whole lag is tiny, so the tolerance has to shrink with it to pin the
+  // heading.
   Trial {
     found: Path { arc, departure, arrival: Vector { x: -departure.x, y: departure.y } },
     miss: trig.half_turn - shape.lag(arc) - ends.gap,
-    tolerance: tolerance(0),
+    tolerance: mul(tolerance(0), ends.south.x),
   }
 }
 
