@@ -24,6 +24,11 @@ pub type Heading = Int where 0 <= it < 360 * degree
 // A longitude is positive to the east, and may be any number of turns around.
 pub data Point { latitude: Latitude, longitude: Int }
 
+spec fn is_same_place(a: Point, b: Point) -> Bool {
+  is_pole = a.latitude == 90 * degree or a.latitude == -90 * degree
+  a.latitude == b.latitude and (is_pole or (a.longitude - b.longitude) % full_turn == 0)
+}
+
 pub data BadLatitude { latitude: Int }
 
 BadLatitude is Shown {
@@ -84,12 +89,20 @@ Unsettled is Shown {
 
 // Returns the length of the shortest path, to the nearest millimeter.
 pub fn Globe.distance_mm(self, from: Point, to: Point) -> Int fails Unsettled {
+  claim never allocates
+  claim terminates
+  claim if is_same_place(from, to) { succeeds and result == 0 }
+
   layout = lay_out(from, to) else return 0
   @length_mm(@solve(layout.span))
 }
 
 // Returns the length of the shortest path, and its headings to the nearest nanodegree.
 pub fn Globe.leg(self, from: Point, to: Point) -> Leg fails Unsettled {
+  claim never allocates
+  claim terminates
+  claim if is_same_place(from, to) { succeeds and result.length_mm == 0 }
+
   layout = lay_out(from, to) else return Leg { length_mm: 0, start_heading: 0, final_heading: 0 }
   attempt = @solve(layout.span)
   at_south = layout.heading(shortest.heading(attempt.found.departure))
@@ -108,6 +121,11 @@ pub type Parts = Int where it >= 1
 // ends. The first is `from` and the last is `to`, just as they were given. The others are rounded
 // to the nearest nanodegree, and their longitudes are from -180 degrees up to 180.
 pub fn Globe.waypoints(self, from: Point, to: Point, parts: Parts) -> List<Point> fails Unsettled {
+  claim terminates
+  claim if succeeds {
+    result.size == parts + 1 and result[0] == from and result[parts] == to
+  }
+
   var points: List<Point> = [from]
   if lay_out(from, to) is some(layout) {
     course = Track(@shape, layout.span, @solve(layout.span), parts)
@@ -134,6 +152,8 @@ fn east_of(point: Point, eastward: Int) -> Int {
 fn Globe.solve(self, span: Span) -> Attempt { shortest.find(@shape, span) else fail Unsettled {} }
 
 fn Globe.length_mm(self, attempt: Attempt) -> Int {
+  proved require shortest.has_arrived(attempt)
+
   fixed.round_product(shortest.length(@shape, attempt), @equatorial_radius_mm)
 }
 
@@ -143,11 +163,23 @@ data Layout { span: Span, is_reversed: Bool, is_mirrored: Bool }
 
 // Returns none if the points are the same place.
 fn lay_out(from: Point, to: Point) -> Layout? {
+  // Only the difference of the longitudes matters.
+  spec east = (to.longitude - from.longitude).floor_mod(full_turn)
+  spec west = (from.longitude - to.longitude).floor_mod(full_turn)
+
+  claim (result is none) == is_same_place(from, to)
+  claim if result is some(layout) {
+    layout.span.south == min(from.latitude, to.latitude)
+      and layout.span.north == max(from.latitude, to.latitude)
+      and layout.span.gap == min(east, west)
+      and layout.is_reversed == (from.latitude > to.latitude)
+      and layout.is_mirrored == ((if layout.is_reversed { west } else { east }) > half_turn)
+  }
+
   is_reversed = from.latitude > to.latitude
   (south, north) = if is_reversed { (to, from) } else { (from, to) }
-  eastward = (
-    north.longitude.floor_mod(full_turn) - south.longitude.floor_mod(full_turn)
-  ).floor_mod(full_turn)
+  difference = north.longitude.floor_mod(full_turn) - south.longitude.floor_mod(full_turn)
+  eastward = difference.floor_mod(full_turn)
   if south.latitude == north.latitude and (eastward == 0 or south.latitude.abs() == 90 * degree) {
     return none
   }

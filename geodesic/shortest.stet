@@ -29,10 +29,16 @@ const due_east = Vector { x: 0, y: one }
 // 2^-80, which is as well as the series know it.
 fn tolerance(sweep_sine: Fixed) -> Fixed { max(sweep_sine >> 52, one >> 80) }
 
+// Whatever its own tolerance, a path that has settled ends within 2^-51 radians of the right
+// longitude.
+pub spec fn has_arrived(attempt: Attempt) -> Bool {
+  attempt.is_settled() and -(one >> 51) <= attempt.miss <= one >> 51
+}
+
 // Returns the shortest path, or none if the search doesn't settle. The span's ends have to be two
 // different places.
 pub fn find(shape: Ellipsoid, span: Span) -> Attempt? {
-  claim if result is some(attempt) { attempt.is_settled() }
+  claim if result is some(attempt) { has_arrived(attempt) }
 
   ends = Ends {
     south: shape.sphere_latitude(span.south),
@@ -139,6 +145,8 @@ fn try_half_turn(shape: Ellipsoid, ends: Ends, departure: Vector) -> Attempt {
 // Returns a path's length in equatorial radii. Taking off the little by which it passes the end
 // keeps that right to the millimeter on a globe of any size.
 pub fn length(shape: Ellipsoid, attempt: Attempt) -> Fixed {
+  proved require has_arrived(attempt)
+
   arc = attempt.found.arc
   shape.length(arc) - mul(arc.clairaut, attempt.miss)
 }

@@ -24,6 +24,7 @@ const tolerance: Fixed = one >> 52
 
 pub fn Track.new(shape: Ellipsoid, span: Span, attempt: Attempt, parts: Int) -> Track {
   require parts >= 1
+  proved require shortest.has_arrived(attempt)
 
   Track {
     path: attempt.found,

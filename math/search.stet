@@ -4,6 +4,7 @@ import ./fixed { Fixed, mul }
 
 // What was found at one input, how far that is above the target, and how far off it may be.
 pub data Trial<T: Plain> { found: T, miss: Fixed, tolerance: Fixed }
+  where tolerance <= fixed.one >> 51
 
 pub fn Trial.is_settled(self) -> Bool { -@tolerance <= @miss <= @tolerance }
 
@@ -67,6 +68,10 @@ pub fn bracket<T: Plain>(low: Fixed, high: Fixed, probe: fn(Fixed) -> Trial<T>) 
   var below = low, above = high, at = low
   var last_at = high, last_miss = at_high.miss, best_miss = at_high.miss
   loop {
+    // The first trial is at the low end, and every later one narrows the range.
+    invariant at == below or below < at < above
+    decreases max(above - below, 0) + Int(at == below)
+
     trial = probe(at)
     if trial.is_settled() { return trial }
     if trial.miss < 0 { below = at } else { above = at }
