@@ -23,7 +23,7 @@ pub fn solve<T: Plain>(
   iterate(guess, low, high, probe) else bracket(low, high, probe)
 }
 
-// An iteration that's working settles in half as many steps, even on the flattest globe.
+// An iteration that's working settles in about four steps, so one that takes this many has stalled.
 const max_iterations = 16
 
 // Iterates from a guess. The first step follows the guess's slope, and the others follow the secant
