@@ -7,7 +7,6 @@
 // - the length is a times the integral of w
 // - the longitude lags behind the sphere's by the integral of (1 - w) / (1 - z^2), times the cosine
 //   of the highest latitude that the circle reaches.
-import arrays
 import ../math/fixed { Fixed, Vector, mul, narrow, narrow_mul, one }
 import ../math/trig
 
@@ -38,8 +37,8 @@ pub data Arc {
 }
 
 // Entry j is 1 / 2j, apart from the first.
-const half_reciprocals: [Fixed; max_terms] = arrays.filled_by(j => one / max(2 * j, 1))
-const narrow_half_reciprocals: [Int; max_terms] = arrays.map(half_reciprocals, x => narrow(x))
+const half_reciprocals: List<Fixed> = List.filled_by(max_terms, j => one / max(2 * j, 1))
+const narrow_half_reciprocals: List<Int> = half_reciprocals.map(x => narrow(x))
 
 // Integrates the polynomial along an arc. Each power's integral I(j) follows from the one below:
 //   2j * I(j) = (2j - 1) * peak * I(j - 1) - [z^(2j - 1) * climb] from start to end

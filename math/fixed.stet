@@ -1,6 +1,5 @@
 // Arithmetic on 128-bit fixed-point numbers. It uses only integers, so every machine gives the
 // same bits.
-import arrays
 
 // A count of 2^-122, which the comments call a unit. Use + and - as on any integer.
 pub type Fixed = i128
@@ -92,7 +91,8 @@ pub fn Vector.polar(self) -> Polar? {
 }
 
 // Entry i is 2^11 / sqrt((i + 1/2) / 256).
-const inverse_sqrt_seeds: [u16; 513] = arrays.filled_by(i => u16(((1 << 31) / (2 * i + 1)).isqrt()))
+const inverse_sqrt_seeds: List<u16> =
+  List.filled_by(513, i => u16(((1 << 31) / (2 * i + 1)).isqrt()))
 
 // Returns 1 / sqrt(x), for x from about 1/4 to 2. Each of Newton's steps doubles the number of
 // correct bits, so only the last has to be wide.

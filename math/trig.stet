@@ -1,6 +1,5 @@
 // Sines, cosines and their inverse in fixed point, to within 2^-85. Each looks up the nearest of
 // 1,024 angles in a table, and covers the rest of the way with a short series.
-import arrays
 import ./fixed { Fixed, Vector, mul, one }
 
 // In nanodegrees.
@@ -26,7 +25,7 @@ const nanodegrees_per_radian: Fixed = 4_433_046_221_331_975_914_027_316_535_953_
 
 const steps_per_turn = 1024
 const step: Fixed = half_turn / (steps_per_turn / 2)
-const sines: [Fixed; steps_per_turn] = arrays.filled_by(i => slow_sine_of_steps(i))
+const sines: List<Fixed> = List.filled_by(steps_per_turn, i => slow_sine_of_steps(i))
 
 fn slow_sine_of_steps(steps: Int) -> Fixed {
   within_half_turn = steps % (steps_per_turn / 2)
@@ -70,7 +69,8 @@ pub fn direction_of(angle: Fixed) -> Vector {
 
 // Entry i is the number of steps whose sine is nearest to (i + 1/2) / 1024, up to an eighth of a
 // turn.
-const steps_by_sine: [u8; 725] = arrays.filled_by(i => nearest_steps(i128(2 * i + 1) * (one >> 11)))
+const steps_by_sine: List<u8> =
+  List.filled_by(725, i => nearest_steps(i128(2 * i + 1) * (one >> 11)))
 
 fn nearest_steps(sine: Fixed) -> u8 {
   var steps: u8 = 0
