@@ -12,6 +12,7 @@
 5. Every pair of points gets the shortest path, to the millimeter, even when they're nearly opposite.
 6. Every machine gives the same digits.
 7. Waypoints lie on the leg and are evenly spaced, from its start to its end.
+8. The way back has the opposite headings and the same waypoints, to the last digit.
 
 ## Other rules
 - Between identical points, both headings are 0, and the waypoints between the ends repeat that place.
@@ -19,6 +20,7 @@
 - When two paths are equally short, both directions take the northern one. So exactly opposite points are joined over the north pole.
 - From pole to pole, the path follows the meridian that the south pole was given with.
 - The first and last waypoints are the points as they were given. The others have longitudes from -180° up to 180°.
+- Two kinds of leg have a waypoint at a pole that may get another longitude on the way back: one between equal latitudes that are exactly 180° apart, and one from a pole to itself.
 - The number of parts has no limit but memory, at 16 bytes a waypoint.
-- An answer that's all but halfway between two whole numbers may round either way, but the same way on every machine.
+- An answer that's all but halfway between two whole numbers may round either way, but the same way on every machine and in both directions.
 - Just where one shortest path parts into two, a wide fan of headings all arrive within 2^-80 radians of the destination. On a globe that's almost a sphere, with radii tuned to put a leg exactly there, the heading given may be hundreds of nanodegrees from the true one. The length is still right.

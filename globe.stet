@@ -129,12 +129,12 @@ pub fn Globe.waypoints(self, from: Point, to: Point, parts: Parts) -> List<Point
   var points: List<Point> = [from]
   if lay_out(from, to) is some(layout) {
     course = Track(@shape, layout.span, @solve(layout.span), parts)
-    south = if layout.is_reversed { to } else { from }
     for step in 1..parts {
-      from_south = if layout.is_reversed { parts - step } else { step }
-      place = course.place(@shape, from_south) else fail Unsettled {}
+      is_from_end = layout.counts_from_end(step, parts)
+      (start, steps) = if is_from_end { (to, parts - step) } else { (from, step) }
+      place = course.place(@shape, steps) else fail Unsettled {}
       eastward = if layout.is_mirrored { -place.eastward } else { place.eastward }
-      points.push(Point { latitude: place.latitude, longitude: east_of(south, eastward) })
+      points.push(Point { latitude: place.latitude, longitude: east_of(start, eastward) })
     }
   } else {
     points.grow_by(parts - 1, Point { ..from, longitude: east_of(from, 0) })
@@ -172,14 +172,16 @@ fn lay_out(from: Point, to: Point) -> Layout? {
     layout.span.south == min(from.latitude, to.latitude)
       and layout.span.north == max(from.latitude, to.latitude)
       and layout.span.gap == min(east, west)
-      and layout.is_reversed == (from.latitude > to.latitude)
+      and layout.is_reversed
+        == (from.latitude > to.latitude or (from.latitude == to.latitude and west < east))
       and layout.is_mirrored == ((if layout.is_reversed { west } else { east }) > half_turn)
   }
 
+  // Between equal latitudes, the span starts at the western point.
   is_reversed = from.latitude > to.latitude
+    or (from.latitude == to.latitude and eastward_gap(from, to) > half_turn)
   (south, north) = if is_reversed { (to, from) } else { (from, to) }
-  difference = north.longitude.floor_mod(full_turn) - south.longitude.floor_mod(full_turn)
-  eastward = difference.floor_mod(full_turn)
+  eastward = eastward_gap(south, north)
   if south.latitude == north.latitude and (eastward == 0 or south.latitude.abs() == 90 * degree) {
     return none
   }
@@ -187,6 +189,18 @@ fn lay_out(from: Point, to: Point) -> Layout? {
   gap = min(eastward, full_turn - eastward)
   span = Span { south: south.latitude, north: north.latitude, gap }
   Layout { span, is_reversed, is_mirrored: eastward > half_turn }
+}
+
+fn eastward_gap(from: Point, to: Point) -> Int {
+  (to.longitude.floor_mod(full_turn) - from.longitude.floor_mod(full_turn)).floor_mod(full_turn)
+}
+
+// Says whether a waypoint is measured from the leg's end. Both directions have to measure it from
+// the same point, or they could round it differently. Straight across a pole, neither point is the
+// southern or the western one, so the nearer is used.
+fn Layout.counts_from_end(self, step: Int, parts: Parts) -> Bool {
+  is_across_pole = @span.south == @span.north and @span.gap == half_turn
+  if is_across_pole { step > parts / 2 } else { @is_reversed }
 }
 
 // Turns a heading along the span's path into one along the leg.

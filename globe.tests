@@ -136,6 +136,30 @@ test "waypoints from pole to pole follow the south pole's meridian" {
   expect earth.waypoints(at(90, 50), at(-90, 20), 2)[1] == at(0, 20)
 }
 
+test "between equal latitudes, a waypoint that's a tie rounds the same way on the way back" {
+  west = at(40, 0)
+  east = Point(40 * degree, 10_000_000_001)
+  expect earth.waypoints(west, east, 2)[1].longitude == 5 * degree
+  expect earth.waypoints(east, west, 2) == earth.waypoints(west, east, 2).reversed()
+}
+
+test "between equal latitudes, a heading that's a tie rounds the same way on the way back" {
+  west = Point(90 * degree - each(1, 1_000), 0)
+  east = Point { ..west, longitude: each(1, 90 * degree + 1, 179 * degree + 1, 180 * degree - 1) }
+  turn = earth.leg(east, west).start_heading - earth.leg(west, east).final_heading
+  expect turn.abs() == 180 * degree
+}
+
+test "straight across a pole, the way back differs only in the pole's own longitude" {
+  sphere = Globe(1_000_000, 1_000_000)
+  from = Point(each(1, -162_084_025, 40 * degree + 1), 0)
+  to = Point { ..from, longitude: 180 * degree }
+  out = sphere.waypoints(from, to, 4)
+  back = sphere.waypoints(to, from, 4)
+  expect out[1] == back[3] and out[3] == back[1]
+  expect out[2].latitude == back[2].latitude == 90 * degree * from.latitude.sign()
+}
+
 test "one part has only its ends, and identical points repeat" {
   expect earth.waypoints(at(1, 2), at(3, 400), 1) == [at(1, 2), at(3, 400)]
   expect earth.waypoints(at(90, 361), at(90, 5), 3)

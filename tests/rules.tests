@@ -6,6 +6,7 @@ import ./voyages { Voyage }
 fn draw(edit rng: random.Rng) -> Voyage {
   radius_mm = globe.max_radius_mm >> rng.below(62)
   planet = voyages.draw_globe(edit rng, radius_mm)
+  if rng.below(4) == 0 { return voyages.draw_level(edit rng, planet) }
   voyages.draw(edit rng, planet)
 }
 
@@ -24,6 +25,25 @@ test "the way back has the same length, and the opposite headings" (seed: u64) {
   }
 }
 
+test "the way back has the same waypoints" (seed: u64) {
+  var rng = random.new(seed)
+  Voyage { planet, from, to } = draw(edit rng)
+  parts = 1 + rng.below(8)
+  back = planet.waypoints(to, from, parts).reversed()
+
+  // On these two kinds of leg, each direction names a pole by its own meridian.
+  is_across_pole = from.latitude == to.latitude
+    and (to.longitude - from.longitude).floor_mod(360 * degree) == 180 * degree
+  is_one_pole = from.latitude == to.latitude and from.latitude.abs() == 90 * degree
+  for i, point in planet.waypoints(from, to, parts) {
+    if is_one_pole or (is_across_pole and 2 * i == parts) {
+      expect point.latitude == back[i].latitude and point.latitude.abs() == 90 * degree
+    } else {
+      expect point == back[i]
+    }
+  }
+}
+
 test "shifting both longitudes shifts the waypoints, and changes nothing else" (seed: u64) {
   var rng = random.new(seed)
   Voyage { planet, from, to } = draw(edit rng)
@@ -32,8 +52,9 @@ test "shifting both longitudes shifts the waypoints, and changes nothing else" (
   shifted_to = Point { ..to, longitude: to.longitude + shift }
   expect planet.leg(shifted_from, shifted_to) == planet.leg(from, to)
 
-  points = planet.waypoints(from, to, 3)
-  for i, shifted in planet.waypoints(shifted_from, shifted_to, 3) {
+  parts = 2 + rng.below(7)
+  points = planet.waypoints(from, to, parts)
+  for i, shifted in planet.waypoints(shifted_from, shifted_to, parts) {
     expect shifted.latitude == points[i].latitude
     expect (shifted.longitude - points[i].longitude - shift) % (360 * degree) == 0
   }

@@ -47,6 +47,20 @@ pub fn draw(edit rng: random.Rng, planet: Globe) -> Voyage {
   Voyage { planet, from, to: Point(latitude.clamp(-pole, pole), from.longitude + eastward) }
 }
 
+// Returns a leg between equal latitudes. Its path is symmetric, so an answer is often exactly
+// halfway between two whole numbers.
+pub fn draw_level(edit rng: random.Rng, planet: Globe) -> Voyage {
+  from = draw_point(edit rng)
+  eastward = match rng.below(4) {
+    0 => draw_small(edit rng)
+    1 => 180 * degree
+    2 => 180 * degree + draw_small(edit rng)
+    else => rng.below(360 * degree)
+  }
+
+  Voyage { planet, from, to: Point { ..from, longitude: from.longitude + eastward } }
+}
+
 // Returns an angle of either sign, from 0 to about 8 degrees, that's as likely to have any number
 // of bits as any other.
 fn draw_small(edit rng: random.Rng) -> Int {
