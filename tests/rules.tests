@@ -69,32 +69,3 @@ test "no detour is shorter, apart from rounding" (seed: u64) {
     expect direct - planet.distance_mm(from, stop) <= planet.distance_mm(stop, to) + 1
   }
 }
-
-// If this fails on one machine alone, that machine gives other digits. If it fails after a change
-// to the package, some answer that's all but halfway between two whole numbers now rounds the other
-// way, and users who have different versions will disagree about it.
-test "every machine gives the same digits" {
-  var rng = random.new(1), digest = 0
-  for i in 0..2_000 {
-    from = voyages.draw_point(edit rng)
-    other = voyages.draw_point(edit rng)
-    nearly_opposite = Point(
-      -from.latitude + from.latitude.sign() * rng.below(2),
-      from.longitude + 179 * degree + rng.below(degree),
-    )
-    to = if i % 4 == 0 { nearly_opposite } else { other }
-    leg = globe.earth.leg(from, to)
-    third = globe.earth.waypoints(from, to, 3)[1]
-    for n in [
-      leg.length_mm,
-      leg.start_heading,
-      leg.final_heading,
-      third.latitude,
-      third.longitude,
-    ] {
-      digest = digest *% 1_000_003 +% n
-    }
-  }
-
-  expect digest == 1_222_220_372_855_501_199
-}

@@ -63,7 +63,7 @@ pub fn draw_level(edit rng: random.Rng, planet: Globe) -> Voyage {
 
 // Returns an angle of either sign, from 0 to about 8 degrees, that's as likely to have any number
 // of bits as any other.
-fn draw_small(edit rng: random.Rng) -> Int {
+pub fn draw_small(edit rng: random.Rng) -> Int {
   size = rng.below(1 << 33) >> rng.below(37)
   if rng.below(2) == 0 { size } else { -size }
 }
