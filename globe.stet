@@ -126,6 +126,10 @@ pub fn Globe.waypoints(self, from: Point, to: Point, parts: Parts) -> List<Point
     result.size == parts + 1 and result[0] == from and result[parts] == to
   }
 
+  claim if succeeds {
+    every i in 1..parts { -180 * degree <= result[i].longitude < 180 * degree }
+  }
+
   var points: List<Point> = [from]
   if lay_out(from, to) is some(layout) {
     course = Track(@shape, layout.span, @solve(layout.span), parts)

@@ -34,8 +34,26 @@ pub fn Track.new(shape: Ellipsoid, span: Span, attempt: Attempt, parts: Int) -> 
   }
 }
 
+// A portion's search has settled if the portion, measured afresh, is within 2^-52 radii of its
+// share of the path.
+spec fn Track.has_settled(self, shape: Ellipsoid, portion: Portion, parts: Int) -> Bool {
+  -(one >> 52) <= shape.length(portion.arc) - @part_length * parts <= one >> 52
+}
+
 // Returns the place that's a number of parts along, or none if the search for it doesn't settle.
 pub fn Track.place(self, shape: Ellipsoid, parts: Int) -> Place? {
+  claim if result is some(place) {
+    @find_portion(shape, parts) is some(portion)
+      and @has_settled(shape, portion, parts)
+      and place == @end_of(shape, portion)
+  }
+
+  @end_of(shape, try @find_portion(shape, parts))
+}
+
+fn Track.find_portion(self, shape: Ellipsoid, parts: Int) -> Portion? {
+  claim if result is some(portion) { @has_settled(shape, portion, parts) }
+
   length = @part_length * parts
   mean_sweep = @mean_part_sweep * parts
   height = @portion(mean_sweep).arc.end.height
@@ -45,7 +63,7 @@ pub fn Track.place(self, shape: Ellipsoid, parts: Int) -> Place? {
     Trial { found: portion, miss: shape.length(portion.arc) - length, tolerance }
   })
 
-  @end_of(shape, trial.found)
+  trial.found
 }
 
 fn Track.portion(self, angle: Fixed) -> Portion {

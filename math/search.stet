@@ -1,5 +1,5 @@
-// Finds where a rising function crosses zero. A search either returns a trial that has settled, or
-// returns none.
+// Finds where a rising function crosses zero. A search either returns one of its probe's trials
+// that has settled, or returns none.
 import ./fixed { Fixed, mul }
 
 // What was found at one input, how far that is above the target, and how far off it may be.
@@ -18,7 +18,9 @@ pub fn solve<T: Plain>(
   high: Fixed,
   probe: fn(Fixed) -> Trial<T>,
 ) -> Trial<T>? {
-  claim if result is some(trial) { trial.is_settled() }
+  claim if result is some(trial) {
+    trial.is_settled() and any at: Fixed { identical(trial, probe(at)) }
+  }
 
   iterate(guess, low, high, probe) else bracket(low, high, probe)
 }
@@ -34,7 +36,9 @@ fn iterate<T: Plain>(
   high: Fixed,
   probe: fn(Fixed) -> Trial<T>,
 ) -> Trial<T>? {
-  claim if result is some(trial) { trial.is_settled() }
+  claim if result is some(trial) {
+    trial.is_settled() and any at: Fixed { identical(trial, probe(at)) }
+  }
 
   var at = guess.at, step: Fixed = 0, last_miss: Fixed = 0
   for iteration in 0..max_iterations {
@@ -60,7 +64,9 @@ fn iterate<T: Plain>(
 // iterating, but settles on any continuous function, however steep or flat. Returns none if the
 // two sides meet without settling.
 pub fn bracket<T: Plain>(low: Fixed, high: Fixed, probe: fn(Fixed) -> Trial<T>) -> Trial<T>? {
-  claim if result is some(trial) { trial.is_settled() }
+  claim if result is some(trial) {
+    trial.is_settled() and any at: Fixed { identical(trial, probe(at)) }
+  }
 
   at_high = probe(high)
   if at_high.is_settled() { return at_high }
