@@ -57,7 +57,7 @@ pub fn rough_mul_div(x: Fixed, numerator: Fixed, denominator: Fixed) -> Fixed? {
   if x == 0 or numerator == 0 { return 0 }
 
   width = bit_width(x) + bit_width(numerator) - bit_width(denominator)
-  if width > fraction_bits + 4 { return none }
+  if width > fraction_bits + 3 { return none }
 
   product = i128(leading_bits(x)) * leading_bits(numerator)
   shifted(product / leading_bits(denominator), width - half_bits)

@@ -59,6 +59,10 @@ test "a rough quotient has 58 good bits" (seed: u64) {
 expect rough_mul_div(one, one, 0) is none
 expect rough_mul_div(1, 1, one) == 0
 
+// These are all but 32, which is too large to hold, or to add to a search's position.
+expect rough_mul_div(1 - 4 * one, 1 - 4 * one, one / 2) is none
+expect rough_mul_div(4 * one - 1, 4 * one - 1, one / 2) is none
+
 fn expect_polar(vector: Vector) {
   polar = vector.polar() else panic("only the zero vector has no direction")
 
