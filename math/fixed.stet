@@ -1,6 +1,10 @@
 // Arithmetic on 128-bit fixed-point numbers. It uses only integers, so every machine gives the
 // same bits.
 
+part proofs/fixed
+
+must not panic
+
 // A count of 2^-122, which the comments call a unit. Use + and - as on any integer.
 pub type Fixed = i128
 
@@ -9,23 +13,40 @@ pub const half_bits = 61
 pub const fraction_bits = 2 * half_bits
 pub const one: Fixed = 1 << fraction_bits
 
+// A limit on a sine or a cosine, for proofs, with room for rounding.
+pub const about_one: Fixed = one + one / 256
+
+// A number that can be multiplied.
+pub type Factor = Fixed where -4 * one <= it < 4 * one
+
+pub spec fn within(x: Int, limit: Int) -> Bool { -limit <= x <= limit }
+
 const low_mask: i128 = (1 << half_bits) - 1
 
 // Returns the high half of a number from -4 up to 4, which has 61 fraction bits.
-pub inline fn narrow(x: Fixed) -> Int { Int(x >> half_bits) }
+pub inline fn narrow(x: Factor) -> Int { Int(x >> half_bits) }
+
+pub spec fn is_product(product: Int, a: Int, b: Int) -> Bool {
+  product * one <= a * b < (product + 2) * one
+}
 
 // Multiplies two numbers from -4 up to 4. The result is less than two units too low, since the
 // product of the low halves is left out. Multiplying by 0, 1 or -1 is exact.
-pub inline fn mul(a: Fixed, b: Fixed) -> Fixed {
+pub fn mul(a: Factor, b: Factor) -> Fixed {
+  claim is_product(result, a, b)
+  claim if a >= 0 and b >= 0 { result >= 0 }
+
   a_high = narrow(a)
   b_high = narrow(b)
   crossed = i128(a_high) * Int(b & low_mask) + i128(b_high) * Int(a & low_mask)
+  prove within(a_high * b_high, 16 * one)
   i128(a_high) * b_high + (crossed >> half_bits)
 }
 
 // Returns numerator / denominator, rounded down. It has to be less than 4.
 pub fn ratio(numerator: Int, denominator: Int) -> Fixed {
-  require numerator >= 0, denominator > 0
+  require numerator >= 0, denominator > 0, numerator / 4 < denominator
+  claim result * denominator <= numerator * one < (result + 1) * denominator
 
   shifted = i128(numerator) << half_bits
   ((shifted / denominator) << half_bits) + ((shifted % denominator) << half_bits) / denominator
@@ -33,12 +54,18 @@ pub fn ratio(numerator: Int, denominator: Int) -> Fixed {
 
 // Returns the whole number that's nearest to x * n.
 pub fn round_product(x: Fixed, n: Int) -> Int {
+  require -one * 31 / 8 <= x <= one * 31 / 8, 0 <= n <= 1 << half_bits
+
   product = mul(x, i128(n) << half_bits)
   Int((product + (1 << (half_bits - 1))) >> half_bits)
 }
 
 // Returns the number of bits in the magnitude of x.
 inline fn bit_width(x: i128) -> Int {
+  require x > i128.min_value()
+  claim 0 <= result <= 127, (result == 0) == (x == 0)
+  claim if x != 0 { 1 << (result - 1) <= x.abs() < 1 << result }
+
   magnitude = x.abs()
   high = u64(magnitude >> 64)
   if high != 0 { 64 + high.bit_width() } else { u64(magnitude).bit_width() }
@@ -53,6 +80,9 @@ inline fn shifted(x: i128, bits: Int) -> i128 {
 // That's enough to aim a search's next step. Returns none if the denominator is 0, and may if the
 // answer is over 4.
 pub fn rough_mul_div(x: Fixed, numerator: Fixed, denominator: Fixed) -> Fixed? {
+  require min(x, min(numerator, denominator)) > i128.min_value()
+  claim if result is some(quotient) { within(quotient, 16 * one) }
+
   if denominator == 0 { return none }
   if x == 0 or numerator == 0 { return 0 }
 
@@ -60,13 +90,36 @@ pub fn rough_mul_div(x: Fixed, numerator: Fixed, denominator: Fixed) -> Fixed? {
   if width > fraction_bits + 3 { return none }
 
   product = i128(leading_bits(x)) * leading_bits(numerator)
-  shifted(product / leading_bits(denominator), width - half_bits)
+  quotient = product / leading_bits(denominator)
+  prove within(product, 1 << 122)
+  prove within(quotient, 1 << 62)
+  proof if width >= half_bits {
+    product_within(quotient, 1 << (width - half_bits), 1 << 62, 1 << 64)
+  }
+
+  shifted(quotient, width - half_bits)
 }
 
 // Returns x, scaled by a power of two to be 61 bits wide.
-inline fn leading_bits(x: i128) -> Int { Int(shifted(x, half_bits - bit_width(x))) }
+fn leading_bits(x: i128) -> Int {
+  require x != 0, x > i128.min_value()
+  claim within(result, 1 << 61), not within(result, (1 << 60) - 1)
+
+  scaled = shifted(x, half_bits - bit_width(x))
+  prove within(scaled, 1 << 61) and not within(scaled, (1 << 60) - 1) by { cases bit_width(x) }
+  Int(scaled)
+}
 
 pub data Vector { x: Fixed, y: Fixed }
+
+pub spec fn Vector.square(self) -> Int { @x * @x + @y * @y }
+
+// The real error is far smaller, but this is close enough to show that nothing overflows.
+pub spec fn Vector.is_unit(self) -> Bool {
+  within(@square() - one * one, one * one / 4096)
+    and within(@x, about_one)
+    and within(@y, about_one)
+}
 
 // A vector as a length, and a vector of length 1 in the same direction.
 pub data Polar { length: Fixed, direction: Vector }
@@ -74,15 +127,42 @@ pub data Polar { length: Fixed, direction: Vector }
 // Splits a vector, whose parts are between -2 and 2, into its length and direction. Returns none
 // for the zero vector.
 pub fn Vector.polar(self) -> Polar? {
+  require -2 * one < @x < 2 * one, -2 * one < @y < 2 * one
+  claim (result is none) == (@x == 0 and @y == 0)
+  claim if result is some(polar) { polar.direction.is_unit() }
+  claim if result is some(polar) and @x >= 0 { polar.direction.x >= 0 }
+  claim if result is some(polar) {
+    0 <= polar.length and 4096 * polar.length * polar.length <= 4097 * @square()
+  }
+
+  claim if result is some(polar) {
+    within(@x, 8 * (polar.length + 1)) and within(@y, 8 * (polar.length + 1))
+  }
+
   largest = max(@x.abs(), @y.abs())
   if largest == 0 { return none }
 
   // The larger part is scaled to at least 1/2, or squaring a short vector would lose its digits.
   scale = fraction_bits + 1 - bit_width(largest)
+  prove one <= largest << scale < 2 * one
+  prove within(@x << scale, largest << scale), within(@y << scale, largest << scale)
   x = (@x << scale) >> 1
   y = (@y << scale) >> 1
+  prove within(x, one), within(y, one), not within(x, one / 2 - 1) or not within(y, one / 2 - 1)
+  prove one * one / 4 <= x * x + y * y <= 2 * one * one
   square = mul(x, x) + mul(y, y)
   inverse = inverse_sqrt(square)
+  proof direction_is_unit(x, y, square, inverse, mul(x, inverse), mul(y, inverse))
+  proof root_is_not_too_long(square, inverse, mul(square, inverse))
+  proof length_scales_back(
+    @x,
+    @y,
+    1 << scale,
+    x,
+    y,
+    mul(square, inverse),
+    (mul(square, inverse) << 1) >> scale,
+  )
 
   Polar {
     length: (mul(square, inverse) << 1) >> scale,
@@ -96,17 +176,42 @@ const inverse_sqrt_seeds: List<u16> =
 
 // Returns 1 / sqrt(x), for x from about 1/4 to 2. Each of Newton's steps doubles the number of
 // correct bits, so only the last has to be wide.
-inline fn inverse_sqrt(x: Fixed) -> Fixed {
+fn inverse_sqrt(x: Fixed) -> Fixed {
+  require one / 4 - 4 <= x <= 2 * one
+  claim is_inverse_sqrt(result, x, 8192)
+
   narrow_x = narrow(x)
+  proof seed_is_close(x, narrow_x >> (half_bits - 8))
   var root = Int(inverse_sqrt_seeds[narrow_x >> (half_bits - 8)]) << (half_bits - 11)
   for _ in 0..3 {
+    invariant is_inverse_sqrt(root << half_bits, x, 100)
+
+    proof shortfall_is_close(
+      x,
+      root << half_bits,
+      narrow_mul(narrow_x, root) << half_bits,
+      narrow_mul(narrow_mul(narrow_x, root), root) << half_bits,
+    )
     shortfall = (1 << half_bits) - narrow_mul(narrow_mul(narrow_x, root), root)
+    proof newton_step(
+      x,
+      root << half_bits,
+      shortfall << half_bits,
+      (root + (narrow_mul(root, shortfall) >> 1)) << half_bits,
+    )
     root += narrow_mul(root, shortfall) >> 1
   }
 
   wide_root = i128(root) << half_bits
-  wide_root + (mul(wide_root, one - mul(mul(x, wide_root), wide_root)) >> 1)
+  shortfall = one - mul(mul(x, wide_root), wide_root)
+  proof shortfall_is_close(x, wide_root, mul(x, wide_root), one - shortfall)
+  proof newton_step(x, wide_root, shortfall, wide_root + (mul(wide_root, shortfall) >> 1))
+  wide_root + (mul(wide_root, shortfall) >> 1)
 }
 
 // Multiplies an Int by a high half. The result has the Int's scale.
-pub inline fn narrow_mul(a: Int, b: Int) -> Int { Int((i128(a) * b) >> half_bits) }
+pub inline fn narrow_mul(a: Int, b: Int) -> Int {
+  require -4 * one <= a * b < 4 * one
+
+  Int((i128(a) * b) >> half_bits)
+}
