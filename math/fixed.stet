@@ -36,6 +36,10 @@ pub fn mul(a: Factor, b: Factor) -> Fixed {
   claim is_product(result, a, b)
   claim if a >= 0 and b >= 0 { result >= 0 }
 
+  // These follow from the first claim, and save each caller from working them out.
+  claim within(result, 17 * one)
+  claim if within(a, about_one) and within(b, about_one) { within(result, one + one / 127) }
+
   a_high = narrow(a)
   b_high = narrow(b)
   crossed = i128(a_high) * Int(b & low_mask) + i128(b_high) * Int(a & low_mask)
