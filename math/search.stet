@@ -1,25 +1,31 @@
 // Finds where a rising function crosses zero. A search either returns one of its probe's trials
 // that has settled, or returns none.
-import ./fixed { Fixed, mul }
+
+must not panic
+
+import ./fixed { Factor, Fixed, mul }
+
+// Each search is for an angle of up to a half turn, and this has a little room on both sides.
+pub type Angle = Fixed where -fixed.one / 64 <= it <= fixed.one / 20 * 63
 
 // What was found at one input, how far that is above the target, and how far off it may be.
-pub data Trial<T: Plain> { found: T, miss: Fixed, tolerance: Fixed }
-  where tolerance <= fixed.one >> 51
+pub data Trial<T: Plain> { found: T, miss: Factor, tolerance: Fixed }
+  where 0 <= tolerance <= fixed.one >> 51
 
 pub fn Trial.is_settled(self) -> Bool { -@tolerance <= @miss <= @tolerance }
 
 // Where to start, and about how far the input has to move for each unit of miss.
-pub data Guess { at: Fixed, inverse_slope: Fixed }
+pub data Guess { at: Angle, inverse_slope: Factor }
 
 // Iterates from the guess, and if that stalls, brackets the zero between low and high.
 pub fn solve<T: Plain>(
   guess: Guess,
-  low: Fixed,
-  high: Fixed,
-  probe: fn(Fixed) -> Trial<T>,
+  low: Angle,
+  high: Angle,
+  probe: fn(Angle) -> Trial<T>,
 ) -> Trial<T>? {
   claim if result is some(trial) {
-    trial.is_settled() and any at: Fixed { identical(trial, probe(at)) }
+    trial.is_settled() and any at: Angle { identical(trial, probe(at)) }
   }
 
   iterate(guess, low, high, probe) else bracket(low, high, probe)
@@ -32,16 +38,19 @@ const max_iterations = 16
 // through the last two trials. Returns none as soon as it stalls, or steps outside low..=high.
 fn iterate<T: Plain>(
   guess: Guess,
-  low: Fixed,
-  high: Fixed,
-  probe: fn(Fixed) -> Trial<T>,
+  low: Angle,
+  high: Angle,
+  probe: fn(Angle) -> Trial<T>,
 ) -> Trial<T>? {
   claim if result is some(trial) {
-    trial.is_settled() and any at: Fixed { identical(trial, probe(at)) }
+    trial.is_settled() and any at: Angle { identical(trial, probe(at)) }
   }
 
-  var at = guess.at, step: Fixed = 0, last_miss: Fixed = 0
+  var at: Fixed = guess.at, step: Fixed = 0, last_miss: Factor = 0
   for iteration in 0..max_iterations {
+    invariant at == guess.at or low <= at <= high
+    invariant fixed.within(step, 17 * fixed.one)
+
     trial = probe(at)
     if trial.is_settled() { return trial }
 
@@ -63,16 +72,16 @@ fn iterate<T: Plain>(
 // Closes in from both sides on a zero between low and high, trying high first. It's slower than
 // iterating, but settles on any continuous function, however steep or flat. Returns none if the
 // two sides meet without settling.
-pub fn bracket<T: Plain>(low: Fixed, high: Fixed, probe: fn(Fixed) -> Trial<T>) -> Trial<T>? {
+pub fn bracket<T: Plain>(low: Angle, high: Angle, probe: fn(Angle) -> Trial<T>) -> Trial<T>? {
   claim if result is some(trial) {
-    trial.is_settled() and any at: Fixed { identical(trial, probe(at)) }
+    trial.is_settled() and any at: Angle { identical(trial, probe(at)) }
   }
 
   at_high = probe(high)
   if at_high.is_settled() { return at_high }
 
-  var below = low, above = high, at = low
-  var last_at = high, last_miss = at_high.miss, best_miss = at_high.miss
+  var below: Angle = low, above: Angle = high, at: Angle = low
+  var last_at: Angle = high, last_miss: Factor = at_high.miss, best_miss: Factor = at_high.miss
   loop {
     // The first trial is at the low end, and every later one narrows the range.
     invariant at == below or below < at < above
@@ -98,9 +107,11 @@ pub fn bracket<T: Plain>(low: Fixed, high: Fixed, probe: fn(Fixed) -> Trial<T>) 
   }
 }
 
-fn has_halved(miss: Fixed, earlier_miss: Fixed) -> Bool { 2 * miss.abs() <= earlier_miss.abs() }
+fn has_halved(miss: Factor, earlier_miss: Factor) -> Bool { 2 * miss.abs() <= earlier_miss.abs() }
 
 // Returns the step that would reach zero, if the function kept the slope that the last step showed.
-fn secant_step(last_step: Fixed, last_miss: Fixed, miss: Fixed) -> Fixed? {
+fn secant_step(last_step: Fixed, last_miss: Factor, miss: Factor) -> Fixed? {
+  require last_step > i128.min_value()
+
   fixed.rough_mul_div(last_step, miss, last_miss - miss)
 }
