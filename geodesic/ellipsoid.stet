@@ -21,8 +21,10 @@ const max_terms = 40
 const small: Fixed = one >> 25
 const dropped_bits = 35
 
+type Terms = [Fixed; max_terms]
+
 // A polynomial in z^2, with the constant first. The terms from wide_size on are in small_terms.
-type Series { terms: [Fixed; max_terms], small_terms: [Int; max_terms], wide_size: Int, size: Int }
+type Series { terms: Terms, small_terms: [Int; max_terms], wide_size: Int, size: Int }
   where 1 <= wide_size <= size <= max_terms
 
 // A place on a great circle: its z, and the rate at which z grows along the circle.
@@ -88,21 +90,32 @@ pub fn Ellipsoid.new(equatorial: Int, polar: Int) -> Ellipsoid {
   inverse_ratio = fixed.ratio(equatorial, polar)
   bulge = mul(inverse_ratio, inverse_ratio) - one
 
-  // The length's terms are those of the binomial series. Dividing 1 - w by 1 - z^2 gives their
-  // running totals.
-  var length_terms = [Fixed(0); max_terms], lag_terms = [Fixed(0); max_terms]
-  var term = axis_ratio, total: Fixed = 0
-  for j in 0..max_terms {
-    total += term
-    length_terms[j] = term
-    lag_terms[j] = one - total
-    term = mul(term, bulge) * (1 - 2 * j) / (2 * j + 2)
-  }
-
+  length_terms = binomial_terms(axis_ratio, bulge)
+  lag_terms = lag_terms_of(length_terms)
   Ellipsoid { axis_ratio, length_series: trimmed(length_terms), lag_series: trimmed(lag_terms) }
 }
 
-fn trimmed(terms: [Fixed; max_terms]) -> Series {
+// Returns the series of axis_ratio * sqrt(1 + bulge * z^2), which is w.
+fn binomial_terms(axis_ratio: Fixed, bulge: Fixed) -> Terms {
+  var terms = [Fixed(0); max_terms], term = axis_ratio
+  for j in 0..max_terms {
+    terms[j] = term
+    term = mul(term, bulge) * (1 - 2 * j) / (2 * j + 2)
+  }
+
+  terms
+}
+
+// Returns the series of (1 - w) / (1 - z^2). Each term is 1 less the total of w's terms so far. As
+// w is 1 at a pole, that's also the total of its later terms, which is sure to shrink as they do.
+fn lag_terms_of(length_terms: Terms) -> Terms {
+  var terms = [Fixed(0); max_terms]
+  for j in reverse 1..max_terms - 1 { terms[j] = length_terms[j + 1] + terms[j + 1] }
+  terms[0] = one - length_terms[0]
+  terms
+}
+
+fn trimmed(terms: Terms) -> Series {
   var wide_size = 1
   while terms[wide_size].abs() >= small { wide_size += 1 }
 
