@@ -7,7 +7,15 @@
 // - the length is a times the integral of w
 // - the longitude lags behind the sphere's by the integral of (1 - w) / (1 - z^2), times the cosine
 //   of the highest latitude that the circle reaches.
-import ../math/fixed { Fixed, Vector, mul, narrow, narrow_mul, one }
+
+part proofs/ellipsoid
+
+must not panic
+
+import ../math/fixed {
+  Factor, Fixed, Sine, Vector, magnitude, mul, narrow, narrow_mul, one, within,
+}
+import ../math/search { Angle }
 import ../math/trig
 
 // Terms that are smaller than this are left out. It's 2^-19 mm around the largest globe.
@@ -26,57 +34,152 @@ type Terms = [Fixed; max_terms]
 // A polynomial in z^2, with the constant first. The terms from wide_size on are in small_terms.
 type Series { terms: Terms, small_terms: [Int; max_terms], wide_size: Int, size: Int }
   where 1 <= wide_size <= size <= max_terms
+  claim shrinks(@terms)
+  claim every j in @wide_size..@size {
+    within(@terms[j], small) and @small_terms[j] == @terms[j] >> dropped_bits
+  }
 
 // A place on a great circle: its z, and the rate at which z grows along the circle.
-pub data Station { height: Fixed, climb: Fixed }
+pub data Station { height: Sine, climb: Sine }
 
 // A part of a great circle.
 pub data Arc {
   start: Station,
   end: Station,
-  sweep: Fixed,     // The angle from start to end.
-  clairaut: Fixed,  // cos(latitude) * sin(heading), which is the same all along a great circle.
+  sweep: Angle,    // The angle from start to end.
+  clairaut: Sine,  // cos(latitude) * sin(heading), which is the same all along a great circle.
 }
 
+type Fraction = Fixed where 0 <= it <= one / 2
+type NarrowFraction = Int where 0 <= it <= 1 << (fixed.half_bits - 1)
+
 // Entry j is 1 / 2j, apart from the first.
-const half_reciprocals: List<Fixed> = List.filled_by(max_terms, j => one / max(2 * j, 1))
-const narrow_half_reciprocals: List<Int> = half_reciprocals.map(x => narrow(x))
+const half_reciprocals: List<Fraction> = List.filled_by(max_terms, j => one / max(2 * j, 2))
+const narrow_half_reciprocals: List<NarrowFraction> = half_reciprocals.map(x => narrow(x))
 
 // Integrates the polynomial along an arc. Each power's integral I(j) follows from the one below:
 //   2j * I(j) = (2j - 1) * peak * I(j - 1) - [z^(2j - 1) * climb] from start to end
 // where peak is the largest z^2 on the circle. Unlike the usual Fourier series, this needs no
 // division by the peak, so the equator isn't a special case.
 fn Series.integral(self, arc: Arc) -> Fixed {
-  peak = one - mul(arc.clairaut, arc.clairaut)
-  start_square = mul(arc.start.height, arc.start.height)
-  end_square = mul(arc.end.height, arc.end.height)
+  claim if @terms[0] >= one / 2 { -one / 4 <= result <= one / 8 * 29 }
+  claim if @terms[0] <= one / 9 { within(result, one / 5 * 4) }
+
+  squares = arc.squares()
 
   // The two loops take the same steps, but a narrow step costs a quarter as much.
-  var small_carry = 0, small_at_start = 0, small_at_end = 0
+  var small_sums = SmallSums { carry: 0, at_start: 0, at_end: 0 }
   for j in reverse @wide_size..@size {
-    weight = @small_terms[j] + small_carry
-    share = narrow_mul(weight, narrow_half_reciprocals[j])
-    small_at_start = narrow_mul(small_at_start, narrow(start_square)) + share
-    small_at_end = narrow_mul(small_at_end, narrow(end_square)) + share
-    small_carry = narrow_mul(weight - share, narrow(peak))
+    invariant small_sums.widened().are_bounded(@terms, j)
+
+    next = small_sums.plus(@small_terms[j], narrow_half_reciprocals[j], squares)
+    proof step_keeps_bounds(
+      @terms,
+      j,
+      @small_terms[j] << dropped_bits,
+      small_sums.widened(),
+      next.widened(),
+    )
+    small_sums = next
   }
 
-  var carry = i128(small_carry) << dropped_bits
-  var at_start = i128(small_at_start) << dropped_bits, at_end = i128(small_at_end) << dropped_bits
+  var sums = small_sums.widened()
   for j in reverse 1..@wide_size {
-    weight = @terms[j] + carry
-    share = mul(weight, half_reciprocals[j])
-    at_start = mul(at_start, start_square) + share
-    at_end = mul(at_end, end_square) + share
-    carry = mul(weight - share, peak)
+    invariant sums.are_bounded(@terms, j)
+
+    proof terms_are_small(@terms, j)
+    next = sums.plus(@terms[j], half_reciprocals[j], squares)
+    proof step_keeps_bounds(@terms, j, @terms[j], sums, next)
+    sums = next
   }
 
-  mul(@terms[0] + carry, arc.sweep)
-    + mul(at_start, mul(arc.start.height, arc.start.climb))
-    - mul(at_end, mul(arc.end.height, arc.end.climb))
+  along = mul(@terms[0] + sums.carry, arc.sweep)
+  prove within(sums.carry, one / 14), within(sums.at_start, one / 11), within(sums.at_end, one / 11)
+  proof sweep_term_is_bounded(@terms[0] + sums.carry, arc.sweep, along)
+  along + arc.start.share(sums.at_start) - arc.end.share(sums.at_end)
+}
+
+// The largest z^2 on an arc's circle, and the z^2 at each end of the arc.
+data Squares { peak: Fixed, start: Fixed, end: Fixed }
+  where -one <= peak <= one + 1
+    and -one <= start <= one + one / 127
+    and -one <= end <= one + one / 127
+
+fn Arc.squares(self) -> Squares {
+  Squares {
+    peak: one - mul(@clairaut, @clairaut),
+    start: mul(@start.height, @start.height),
+    end: mul(@end.height, @end.height),
+  }
+}
+
+// What the higher powers pass down: a multiple of the next integral, and a polynomial at each end.
+data Sums { carry: Fixed, at_start: Fixed, at_end: Fixed }
+
+// The same, without their lowest bits.
+data SmallSums { carry: Int, at_start: Int, at_end: Int }
+
+fn Sums.plus(self, term: Fixed, half_reciprocal: Fraction, squares: Squares) -> Sums {
+  proved require within(term, one), @are_within(one, one)
+  claim @grow_slowly(term, result)
+  claim if half_reciprocal == one / 2 { within(2 * result.carry, magnitude(term + @carry) + 32) }
+
+  weight = term + @carry
+  share = mul(weight, half_reciprocal)
+  proof products_are_bounded(one, weight, half_reciprocal, share, squares.peak)
+  proof fixed.product_within(weight - share, squares.peak, magnitude(weight - share), one + 1)
+  proof fixed.product_within(@at_start, squares.start, magnitude(@at_start), one + one / 127)
+  proof fixed.product_within(@at_end, squares.end, magnitude(@at_end), one + one / 127)
+  Sums {
+    carry: mul(weight - share, squares.peak),
+    at_start: mul(@at_start, squares.start) + share,
+    at_end: mul(@at_end, squares.end) + share,
+  }
+}
+
+fn SmallSums.plus(self, term: Int, half_reciprocal: NarrowFraction, squares: Squares) -> SmallSums {
+  proved require within(term << dropped_bits, small),
+    @widened().are_within(small / 8 * 7, small + small / 64)
+  claim @widened().grow_slowly(term << dropped_bits, result.widened())
+
+  spec unit = 1 << fixed.half_bits
+  weight = term + @carry
+  proof fixed.product_within(weight, half_reciprocal, 2 * (small >> dropped_bits), unit / 2)
+  share = narrow_mul(weight, half_reciprocal)
+  proof products_are_bounded(unit, weight, half_reciprocal, share, narrow(squares.peak))
+  proof fixed.product_within(
+    @at_start,
+    narrow(squares.start),
+    magnitude(@at_start),
+    unit + unit / 127,
+  )
+  proof fixed.product_within(@at_end, narrow(squares.end), magnitude(@at_end), unit + unit / 127)
+  SmallSums {
+    carry: narrow_mul(weight - share, narrow(squares.peak)),
+    at_start: narrow_mul(@at_start, narrow(squares.start)) + share,
+    at_end: narrow_mul(@at_end, narrow(squares.end)) + share,
+  }
+}
+
+fn SmallSums.widened(self) -> Sums {
+  Sums {
+    carry: i128(@carry) << dropped_bits,
+    at_start: i128(@at_start) << dropped_bits,
+    at_end: i128(@at_end) << dropped_bits,
+  }
+}
+
+// Returns the part of an integral that comes from this end of its arc.
+fn Station.share(self, sum: Fixed) -> Fixed {
+  proved require within(sum, one / 11)
+  claim within(result, one / 10)
+
+  mul(sum, mul(@height, @climb))
 }
 
 pub type Ellipsoid { axis_ratio: Fixed, length_series: Series, lag_series: Series }
+  where one / 9 * 8 <= axis_ratio <= one
+  claim @length_series.terms[0] >= one / 2, @lag_series.terms[0] <= one / 9
 
 // The polar radius may be up to a tenth shorter than the equatorial one.
 pub fn is_slightly_flattened(equatorial: Int, polar: Int) -> Bool {
@@ -88,39 +191,92 @@ pub fn Ellipsoid.new(equatorial: Int, polar: Int) -> Ellipsoid {
 
   axis_ratio = fixed.ratio(polar, equatorial)
   inverse_ratio = fixed.ratio(equatorial, polar)
+  proof ratios_are_near_one(equatorial, polar, axis_ratio, inverse_ratio)
   bulge = mul(inverse_ratio, inverse_ratio) - one
 
   length_terms = binomial_terms(axis_ratio, bulge)
+  proof binomial_terms_shrink(length_terms)
   lag_terms = lag_terms_of(length_terms)
   Ellipsoid { axis_ratio, length_series: trimmed(length_terms), lag_series: trimmed(lag_terms) }
 }
 
+// This is a^2/b^2 - 1, which is 19/81 on the flattest globe.
+type Bulge = Fixed where -max_bulge <= it <= max_bulge
+
+const max_bulge: Fixed = one / 200 * 47
+
 // Returns the series of axis_ratio * sqrt(1 + bulge * z^2), which is w.
-fn binomial_terms(axis_ratio: Fixed, bulge: Fixed) -> Terms {
-  var terms = [Fixed(0); max_terms], term = axis_ratio
-  for j in 0..max_terms {
-    terms[j] = term
-    term = mul(term, bulge) * (1 - 2 * j) / (2 * j + 2)
+fn binomial_terms(axis_ratio: Fixed, bulge: Bulge) -> Terms {
+  require 0 <= axis_ratio <= one
+  claim result[0] == axis_ratio, are_binomial(result, max_terms)
+
+  var terms = [Fixed(0); max_terms]
+  terms[0] = axis_ratio
+  for j in 1..max_terms {
+    invariant terms[0] == axis_ratio, are_binomial(terms, j)
+
+    terms[j] = binomial_term(j, terms[j - 1], bulge)
   }
 
   terms
 }
 
+fn binomial_term(j: Int, previous: Fixed, bulge: Bulge) -> Fixed {
+  require 1 <= j < max_terms, -one <= previous <= one
+  claim is_next_binomial(j, previous, result)
+
+  proof fixed.product_within(previous, bulge, magnitude(previous), max_bulge)
+  product = mul(previous, bulge)
+  prove within(200 * product, 47 * magnitude(previous) + 400)
+  term = product * (3 - 2 * j) / (2 * j)
+  prove is_next_binomial(j, previous, term) by { cases j }
+  term
+}
+
 // Returns the series of (1 - w) / (1 - z^2). Each term is 1 less the total of w's terms so far. As
 // w is 1 at a pole, that's also the total of its later terms, which is sure to shrink as they do.
 fn lag_terms_of(length_terms: Terms) -> Terms {
+  proved require 0 <= length_terms[0] <= one, are_binomial(length_terms, max_terms)
+  claim result[0] == one - length_terms[0], shrinks(result)
+
   var terms = [Fixed(0); max_terms]
-  for j in reverse 1..max_terms - 1 { terms[j] = length_terms[j + 1] + terms[j + 1] }
+  for j in reverse 1..max_terms - 1 {
+    invariant terms[max_terms - 1] == 0, is_tail(j, length_terms[j], terms[j])
+    invariant if j <= 2 { is_tail(2, length_terms[2], terms[2]) }
+    invariant every i in j..max_terms - 1 { follows(terms[i], terms[i + 1]) }
+
+    prove is_next_binomial(j + 1, length_terms[j], length_terms[j + 1])
+    terms[j] = length_terms[j + 1] + terms[j + 1]
+    prove follows(terms[j], terms[j + 1])
+  }
+
+  prove is_next_binomial(1, length_terms[0], length_terms[1])
+  prove is_next_binomial(2, length_terms[1], length_terms[2])
   terms[0] = one - length_terms[0]
   terms
 }
 
 fn trimmed(terms: Terms) -> Series {
+  proved require shrinks(terms)
+  claim result.terms == terms
+
   var wide_size = 1
-  while terms[wide_size].abs() >= small { wide_size += 1 }
+  while terms[wide_size].abs() >= small {
+    invariant 1 <= wide_size < max_terms, within(terms[wide_size], one)
+    decreases max_terms - wide_size
+
+    wide_size += 1
+  }
 
   var size = wide_size, small_terms = [0; max_terms]
   while terms[size].abs() >= negligible {
+    invariant wide_size <= size < max_terms, within(terms[size], small)
+    invariant every j in wide_size..size {
+      within(terms[j], small) and small_terms[j] == terms[j] >> dropped_bits
+    }
+
+    decreases max_terms - size
+
     small_terms[size] = Int(terms[size] >> dropped_bits)
     size += 1
   }
@@ -129,31 +285,57 @@ fn trimmed(terms: Terms) -> Series {
 }
 
 // Returns the length of the path that matches an arc, in equatorial radii.
-pub fn Ellipsoid.length(self, arc: Arc) -> Fixed { @length_series.integral(arc) }
+pub fn Ellipsoid.length(self, arc: Arc) -> Fixed {
+  claim -one / 4 <= result <= one / 8 * 29
+
+  @length_series.integral(arc)
+}
 
 // Returns how much less longitude the path covers than the arc does.
-pub fn Ellipsoid.lag(self, arc: Arc) -> Fixed { mul(arc.clairaut, @lag_series.integral(arc)) }
+pub fn Ellipsoid.lag(self, arc: Arc) -> Fixed {
+  claim within(result, one / 16 * 13)
+
+  mul(arc.clairaut, @lag_series.integral(arc))
+}
 
 // Returns about 1 / w, from the square of the cosine of a latitude on the sphere. That's how much
 // larger a small angle there is on the sphere than on the globe. It's only good enough for a guess.
 pub fn Ellipsoid.rough_stretch(self, cosine_square: Fixed) -> Fixed {
-  x = narrow_mul(narrow(one - mul(@axis_ratio, @axis_ratio)), narrow(cosine_square))
+  require -one / 4 * 9 <= cosine_square <= one / 4 * 9
+  claim within(result - one, one / 2)
+
+  eccentricity_square = one - mul(@axis_ratio, @axis_ratio)
+  prove within(eccentricity_square, one / 32 * 7)
+  x = narrow_mul(narrow(eccentricity_square), narrow(cosine_square))
+  prove within(x, 1 << 60)
   square = narrow_mul(x, x)
+  prove within(square, 1 << 59)
   one + (i128(x / 2 + square / 8 * 3 + narrow_mul(square, x) / 16 * 5) << fixed.half_bits)
 }
 
 // Returns the cosine (x) and sine (y) of the sphere's latitude that matches one in nanodegrees.
 // Opposite latitudes give exactly opposite sines.
 pub fn Ellipsoid.sphere_latitude(self, latitude: Int) -> Vector {
+  require -90 * trig.degree <= latitude <= 90 * trig.degree
+  claim result.is_unit()
+
   normal = trig.direction_of(trig.radians(latitude.abs()))
   squashed = Vector { x: normal.x, y: mul(normal.y, @axis_ratio) }
-  polar = squashed.polar() else panic("a sine and its cosine aren't both 0")
-  Vector { x: polar.direction.x, y: polar.direction.y * latitude.sign() }
+  proof fixed.has_large_part(normal)
+  proof squashing_keeps_half(normal.y, @axis_ratio, squashed.y)
+  polar = squashed.polar() else never
+  if latitude < 0 { Vector { ..polar.direction, y: -polar.direction.y } } else { polar.direction }
 }
 
 // Undoes sphere_latitude, to the nearest nanodegree.
 pub fn Ellipsoid.latitude(self, on_sphere: Vector) -> Int {
+  require 0 <= on_sphere.x < 2 * one, -fixed.about_one <= on_sphere.y <= fixed.about_one
+  require on_sphere.x >= 8 or on_sphere.y != 0  // It has a direction, even after rounding.
+  claim within(result, 90 * trig.degree)
+
   normal = Vector { x: mul(on_sphere.x, @axis_ratio), y: on_sphere.y }
-  polar = normal.polar() else panic("a sine and its cosine aren't both 0")
+  proof squashing_keeps_half(on_sphere.x, @axis_ratio, normal.x)
+  polar = normal.polar() else never
+  proof trig.short_fits_table(polar.direction)
   trig.to_nanodegrees(trig.angle_of(polar.direction))
 }

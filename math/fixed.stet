@@ -13,11 +13,15 @@ pub const half_bits = 61
 pub const fraction_bits = 2 * half_bits
 pub const one: Fixed = 1 << fraction_bits
 
-// A limit on a sine or a cosine, for proofs, with room for rounding.
+// A sine or a cosine, with room for rounding.
+pub type Sine = Fixed where -about_one <= it <= about_one
+
 pub const about_one: Fixed = one + one / 256
 
 // A number that can be multiplied.
 pub type Factor = Fixed where -4 * one <= it < 4 * one
+
+pub spec fn magnitude(x: Int) -> Int { max(x, -x) }
 
 pub spec fn within(x: Int, limit: Int) -> Bool { -limit <= x <= limit }
 
@@ -70,9 +74,9 @@ inline fn bit_width(x: i128) -> Int {
   claim 0 <= result <= 127, (result == 0) == (x == 0)
   claim if x != 0 { 1 << (result - 1) <= x.abs() < 1 << result }
 
-  magnitude = x.abs()
-  high = u64(magnitude >> 64)
-  if high != 0 { 64 + high.bit_width() } else { u64(magnitude).bit_width() }
+  size = x.abs()
+  high = u64(size >> 64)
+  if high != 0 { 64 + high.bit_width() } else { u64(size).bit_width() }
 }
 
 // Multiplies by 2^bits, where bits may be negative.
@@ -124,6 +128,9 @@ pub spec fn Vector.is_unit(self) -> Bool {
     and within(@x, about_one)
     and within(@y, about_one)
 }
+
+// No longer than about 1. This leaves room for the errors of several unit vectors.
+pub spec fn is_short(x: Int, y: Int) -> Bool { x * x + y * y <= one * one + one * one / 512 }
 
 // A vector as a length, and a vector of length 1 in the same direction.
 pub data Polar { length: Fixed, direction: Vector }

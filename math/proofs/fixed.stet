@@ -93,6 +93,11 @@ pub proof fn parts_within(x: Int, y: Int, limit: Int) {
   claim within(x, limit), within(y, limit)
 }
 
+pub proof fn has_large_part(vector: Vector) {
+  require vector.is_unit()
+  claim not within(vector.x, one / 2) or not within(vector.y, one / 2)
+}
+
 proof fn root_is_not_too_long(square: Int, inverse: Int, root: Int) {
   require one / 4 - 4 <= square <= 2 * one, is_inverse_sqrt(inverse, square, 8192)
   require is_product(root, square, inverse)
@@ -127,8 +132,8 @@ proof fn length_scales_back(
   product_grows(length * factor, length * factor, 2 * root, 2 * root)
   product_grows(one / 8, one / 8, root, root)
   cancel(4096 * length * length, 4097 * (x * x + y * y), factor * factor)
-  cancel(max(x, -x), 8 * (length + 1), factor)
-  cancel(max(y, -y), 8 * (length + 1), factor)
+  cancel(magnitude(x), 8 * (length + 1), factor)
+  cancel(magnitude(y), 8 * (length + 1), factor)
 }
 
 proof fn cancel(a: Int, b: Int, factor: Int) {

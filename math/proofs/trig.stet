@@ -100,3 +100,10 @@ proof fn entry_is_near(entry: Int, x: Fixed, y: Fixed) {
   mul_monotonic(x, about_one, near.y)
   prove -(step / 3 * 2 * steps + 2) * one <= y * near.x - x * near.y <= (one / 16 * 9 + 2) * one
 }
+
+pub proof fn short_fits_table(vector: Vector) {
+  require fixed.is_short(vector.x, vector.y)
+  claim fits_table(vector)
+
+  fixed.parts_within(vector.x, vector.y, about_one)
+}
