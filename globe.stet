@@ -132,7 +132,7 @@ pub fn Globe.waypoints(self, from: Point, to: Point, parts: Parts) -> List<Point
 
   var points: List<Point> = [from]
   if lay_out(from, to) is some(layout) {
-    course = Track(@shape, layout.span, @solve(layout.span), parts)
+    course = Track(@shape, @solve(layout.span), parts)
     for step in 1..parts {
       is_from_end = layout.counts_from_end(step, parts)
       (start, steps) = if is_from_end { (to, parts - step) } else { (from, step) }

@@ -2,10 +2,14 @@
 // (see ellipsoid.stet). The circle has to cover more longitude than the path does, to make up for
 // the lag, and the search is for how much more. Any arc of up to a half turn that gets the
 // longitude right is a shortest path.
-import ../math/fixed { Fixed, Vector, mul, one }
-import ../math/search { Guess, Trial }
+
+must not panic
+
+import ../math/fixed { Factor, Fixed, Sine, Vector, mul, mul3, one, within }
+import ../math/search { Angle, Guess, Trial }
 import ../math/trig { degree }
 import ./ellipsoid { Arc, Ellipsoid, Station }
+import ./proofs/sphere
 
 // All that a path depends on, in nanodegrees. It runs from the southern latitude to the northern
 // one, and eastward by the gap.
@@ -13,13 +17,28 @@ pub data Span { south: Int, north: Int, gap: Int }
   where -90 * degree <= south <= north <= 90 * degree and 0 <= gap <= 180 * degree
 
 // In a heading's vector, x points north and y east. Only the departure's has length 1.
-pub data Path { arc: Arc, departure: Vector, arrival: Vector }
+pub type Path {
+  pub readonly arc: Arc,
+  pub readonly start_latitude: Vector,  // On the auxiliary sphere.
+  pub readonly departure: Vector,
+  pub readonly arrival: Vector,
+}
+  claim @start_latitude.is_unit(), @departure.is_unit(), is_course(@departure), is_course(@arrival)
+  claim @arc.start.height == @start_latitude.y
+  claim fixed.is_product(@arc.start.climb, @start_latitude.x, @departure.x)
+
+pub spec fn is_course(vector: Vector) -> Bool {
+  within(vector.x, fixed.about_one)
+    and within(vector.y, fixed.about_one)
+    and (vector.x != 0 or vector.y != 0)
+}
 
 // A path, and the longitude by which it passes the span's end.
 pub type Attempt = Trial<Path>
 
 // A span on the auxiliary sphere. Each latitude is its cosine (x) and sine (y).
-data Ends { south: Vector, north: Vector, gap: Fixed }
+type Ends { south: Vector, north: Vector, gap: Fixed } where 0 <= gap <= trig.half_turn
+  claim @south.is_unit(), @north.is_unit()
 
 const due_north = Vector { x: one, y: 0 }
 const due_east = Vector { x: 0, y: one }
@@ -70,7 +89,9 @@ pub fn find(shape: Ellipsoid, span: Span) -> Attempt? {
 // where the path crosses a pole.
 fn guess(shape: Ellipsoid, ends: Ends) -> Guess {
   stretch = shape.rough_stretch(mul(ends.south.x, ends.north.x))
-  lag = mul(stretch - one, min(ends.gap, trig.half_turn - ends.gap))
+  room = min(ends.gap, trig.half_turn - ends.gap)
+  proof fixed.product_within(stretch - one, room, one / 2, room)
+  lag = mul(stretch - one, room)
   Guess { at: ends.gap + lag, inverse_slope: stretch }
 }
 
@@ -83,60 +104,104 @@ fn needs_half_turn(shape: Ellipsoid, ends: Ends) -> Bool {
 
 // Every meridian is a shortest path, and this is the one that the south pole was given with.
 fn pole_to_pole(shape: Ellipsoid, ends: Ends) -> Attempt {
-  arc = try_half_turn(shape, ends, due_north).found.arc
-  path = Path { arc, departure: due_north, arrival: trig.direction_of(ends.gap) }
+  meridian = try_half_turn(shape, ends, due_north).found
+  path = Path { ..meridian, arrival: trig.direction_of(ends.gap) }
   Trial { found: path, miss: 0, tolerance: 0 }
 }
 
 // Tries the great circle between the two latitudes that covers this much longitude on the sphere.
-fn try_sphere_gap(shape: Ellipsoid, ends: Ends, sphere_gap: Fixed) -> Attempt {
+fn try_sphere_gap(shape: Ellipsoid, ends: Ends, sphere_gap: Angle) -> Attempt {
+  triangle = solve_triangle(ends, trig.direction_of(sphere_gap))
+    else return try_half_turn(shape, ends, due_east)
+  Triangle { departure, arrival, sweep } = triangle
   south = ends.south
-  north = ends.north
-  turn = trig.direction_of(sphere_gap)
-  cosine_sine = mul(south.x, north.y)
-  sine_cosine = mul(south.y, north.x)
-
-  // This points along the circle, and its length is the sine of the sweep.
-  course = Vector { x: denoised(cosine_sine - mul(sine_cosine, turn.x)), y: mul(north.x, turn.y) }
-  polar = course.polar() else return try_half_turn(shape, ends, due_east)
-  sweep = Vector { x: mul(south.y, north.y) + mul(mul(south.x, north.x), turn.x), y: polar.length }
-  climb = mul(south.x, polar.direction.x)
+  climb = mul(south.x, departure.x)
+  proof sphere.climb_stays_small(south, departure, climb, sweep)
   arc = Arc {
     start: Station { height: south.y, climb },
-    end: Station { height: north.y, climb: mul(climb, sweep.x) - mul(south.y, sweep.y) },
+    end: Station { height: ends.north.y, climb: mul(climb, sweep.x) - mul(south.y, sweep.y) },
     sweep: trig.angle_of(sweep),
-    clairaut: mul(south.x, polar.direction.y),
+    clairaut: clairaut(south, departure),
   }
 
-  arrival = Vector { x: denoised(mul(cosine_sine, turn.x) - sine_cosine), y: mul(south.x, turn.y) }
   Trial {
-    found: Path { arc, departure: polar.direction, arrival },
+    found: Path { arc, start_latitude: south, departure, arrival },
     miss: sphere_gap - shape.lag(arc) - ends.gap,
     tolerance: tolerance(sweep.y),
   }
 }
 
+// The headings at both ends of a great circle's arc, and the cosine (x) and sine (y) of its sweep.
+type Triangle { departure: Vector, arrival: Vector, sweep: Vector }
+  claim @departure.is_unit(), is_course(@departure), is_course(@arrival)
+  claim @sweep.y >= 0, fixed.is_short(@sweep.x, @sweep.y), trig.fits_table(@sweep)
+
+// Solves the triangle that the ends make with the north pole, from its angle there. Returns none if
+// the ends are opposite, so that there's no one circle between them.
+fn solve_triangle(ends: Ends, turn: Vector) -> Triangle? {
+  proved require turn.is_unit()
+
+  south = ends.south
+  north = ends.north
+  cosine = mul(south.y, north.y) + mul3(south.x, north.x, turn.x)
+
+  // These point along the circle, and the length of each is the sine of the sweep.
+  course = Vector {
+    x: denoised(mul(south.x, north.y) - mul3(south.y, north.x, turn.x)),
+    y: mul(north.x, turn.y),
+  }
+
+  arrival = Vector {
+    x: denoised(mul3(south.x, north.y, turn.x) - mul(south.y, north.x)),
+    y: mul(south.x, turn.y),
+  }
+
+  proof sphere.is_on_sphere(south, north, turn, course.x, course.y, cosine)
+  proof sphere.is_on_sphere(north, south, turn, -arrival.x, arrival.y, cosine)
+  if arrival.x == 0 and arrival.y == 0 { return none }
+  polar = try course.polar()
+  sweep = Vector { x: cosine, y: polar.length }
+  proof sphere.sweep_is_short(course, sweep)
+  proof trig.short_fits_table(sweep)
+  Triangle { departure: polar.direction, arrival, sweep }
+}
+
+fn clairaut(latitude: Vector, course: Vector) -> Sine {
+  proved require latitude.is_unit(), course.is_unit()
+
+  proof sphere.product_of_parts(latitude.x, latitude.y, course.y, course.x)
+  mul(latitude.x, course.y)
+}
+
 // Between opposite places on the sphere, a course has almost no length, and products that ought to
 // cancel would steer it by their rounding.
-fn denoised(difference: Fixed) -> Fixed {
+fn denoised(difference: Factor) -> Fixed {
   if difference.abs() <= 8 { 0 } else { difference }
 }
 
 // Tries the half circle that leaves at this heading. The latitudes have to be exactly opposite, so
 // that every half circle from one ends at the other.
 fn try_half_turn(shape: Ellipsoid, ends: Ends, departure: Vector) -> Attempt {
+  proved require departure.is_unit()
+
   climb = mul(ends.south.x, departure.x)
+  proof sphere.product_of_parts(ends.south.x, ends.south.y, departure.x, departure.y)
   arc = Arc {
     start: Station { height: ends.south.y, climb },
     end: Station { height: ends.north.y, climb: -climb },
     sweep: trig.half_turn,
-    clairaut: mul(ends.south.x, departure.y),
+    clairaut: clairaut(ends.south, departure),
   }
 
   // Near the poles the whole lag is tiny, so the tolerance has to shrink with it to pin the
   // heading.
   Trial {
-    found: Path { arc, departure, arrival: Vector { x: -departure.x, y: departure.y } },
+    found: Path {
+      arc,
+      start_latitude: ends.south,
+      departure,
+      arrival: Vector { x: -departure.x, y: departure.y },
+    },
     miss: trig.half_turn - shape.lag(arc) - ends.gap,
     tolerance: mul(tolerance(0), ends.south.x),
   }
@@ -146,6 +211,7 @@ fn try_half_turn(shape: Ellipsoid, ends: Ends, departure: Vector) -> Attempt {
 // keeps that right to the millimeter on a globe of any size.
 pub fn length(shape: Ellipsoid, attempt: Attempt) -> Fixed {
   proved require has_arrived(attempt)
+  claim -one / 3 <= result <= one / 3 * 11
 
   arc = attempt.found.arc
   shape.length(arc) - mul(arc.clairaut, attempt.miss)
@@ -153,6 +219,10 @@ pub fn length(shape: Ellipsoid, attempt: Attempt) -> Fixed {
 
 // Returns the angle of a heading's vector in nanodegrees.
 pub fn heading(course: Vector) -> Int {
-  polar = course.polar() else panic("a path between two different places has a direction")
+  proved require is_course(course)
+  claim within(result, 180 * degree)
+
+  polar = course.polar() else never
+  proof trig.short_fits_table(polar.direction)
   trig.to_nanodegrees(trig.angle_of(polar.direction))
 }

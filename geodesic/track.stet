@@ -3,15 +3,10 @@ import ../math/fixed { Fixed, Vector, mul, one }
 import ../math/search { Guess, Trial }
 import ../math/trig
 import ./ellipsoid { Arc, Ellipsoid, Station }
-import ./shortest { Attempt, Path, Span }
+import ./shortest { Attempt, Path }
 
 // A path that's cut into parts of equal length.
-pub type Track {
-  path: Path,
-  start_latitude: Vector,  // On the auxiliary sphere.
-  part_length: Fixed,
-  mean_part_sweep: Fixed,
-}
+pub type Track { path: Path, part_length: Fixed, mean_part_sweep: Fixed }
 
 // A latitude, and how far east it is of the path's start, in nanodegrees.
 pub data Place { latitude: Int, eastward: Int }
@@ -22,13 +17,12 @@ data Portion { arc: Arc, sweep: Vector }
 // In equatorial radii. On the ground, it's 1/80,000 of a nanodegree.
 const tolerance: Fixed = one >> 52
 
-pub fn Track.new(shape: Ellipsoid, span: Span, attempt: Attempt, parts: Int) -> Track {
+pub fn Track.new(shape: Ellipsoid, attempt: Attempt, parts: Int) -> Track {
   require parts >= 1
   proved require shortest.has_arrived(attempt)
 
   Track {
     path: attempt.found,
-    start_latitude: shape.sphere_latitude(span.south),
     part_length: shortest.length(shape, attempt) / parts,
     mean_part_sweep: attempt.found.arc.sweep / parts,
   }
@@ -79,10 +73,10 @@ fn Track.portion(self, angle: Fixed) -> Portion {
 
 fn Track.end_of(self, shape: Ellipsoid, portion: Portion) -> Place {
   // This is the place as seen from above the north pole, with the start's meridian along x.
+  latitude = @path.start_latitude
   departure = @path.departure
   from_axis = Vector {
-    x: mul(@start_latitude.x, portion.sweep.x)
-      - mul(mul(@start_latitude.y, departure.x), portion.sweep.y),
+    x: mul(latitude.x, portion.sweep.x) - mul(mul(latitude.y, departure.x), portion.sweep.y),
     y: mul(departure.y, portion.sweep.y),
   }
 

@@ -51,6 +51,14 @@ pub fn mul(a: Factor, b: Factor) -> Fixed {
   i128(a_high) * b_high + (crossed >> half_bits)
 }
 
+// Multiplies three sines, from left to right.
+pub fn mul3(a: Sine, b: Sine, c: Sine) -> Fixed {
+  claim within(result * one * one - a * b * c, 5 * one * one), within(result, 2 * one)
+
+  proof product_within(mul(a, b) * one - a * b, c, 2 * one, about_one)
+  mul(mul(a, b), c)
+}
+
 // Returns numerator / denominator, rounded down. It has to be less than 4.
 pub fn ratio(numerator: Int, denominator: Int) -> Fixed {
   require numerator >= 0, denominator > 0, numerator / 4 < denominator

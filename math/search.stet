@@ -9,8 +9,8 @@ import ./fixed { Factor, Fixed, mul }
 pub type Angle = Fixed where -fixed.one / 64 <= it <= fixed.one / 20 * 63
 
 // What was found at one input, how far that is above the target, and how far off it may be.
-pub data Trial<T: Plain> { found: T, miss: Factor, tolerance: Fixed }
-  where 0 <= tolerance <= fixed.one >> 51
+pub data Trial<T: Plain> { found: T, miss: Factor, tolerance: Factor }
+  where tolerance <= fixed.one >> 51
 
 pub fn Trial.is_settled(self) -> Bool { -@tolerance <= @miss <= @tolerance }
 

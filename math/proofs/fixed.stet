@@ -13,10 +13,10 @@ spec fn is_inverse_sqrt(root: Int, x: Int, parts: Int) -> Bool {
 
 // Rounding a number barely changes its square.
 pub proof fn square_of_rounded(rounded: Int, exact: Int) {
-  require within(rounded, 4 * one), within(rounded * one - exact, 16 * one)
+  require within(rounded, 4 * one), within(rounded * one - exact, 20 * one)
   claim within(rounded * rounded * one * one - exact * exact, 256 * one * one * one)
 
-  product_within(rounded * one - exact, rounded * one + exact, 16 * one, 16 * one * one)
+  product_within(rounded * one - exact, rounded * one + exact, 20 * one, 9 * one * one)
 }
 
 pub proof fn product_within(a: Int, b: Int, a_limit: Int, b_limit: Int) {
