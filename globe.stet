@@ -3,6 +3,8 @@
 
 pub module
 
+must not panic
+
 import ./geodesic/ellipsoid { Ellipsoid }
 import ./geodesic/shortest { Attempt, Span }
 import ./geodesic/track { Track }
@@ -59,7 +61,7 @@ pub type Globe {
   pub readonly equatorial_radius_mm: Int,
   pub readonly polar_radius_mm: Int,
   shape: Ellipsoid,
-}
+} where 0 < equatorial_radius_mm <= max_radius_mm
 
 // This works out the globe's series, so make a globe once and keep it.
 pub fn Globe.new(equatorial_radius_mm: Int, polar_radius_mm: Int) -> Globe fails BadRadii {
@@ -150,6 +152,8 @@ pub fn Globe.waypoints(self, from: Point, to: Point, parts: Parts) -> List<Point
 
 // Returns the longitude that's this far east of a point, from -180 degrees up to 180.
 fn east_of(point: Point, eastward: Int) -> Int {
+  require -full_turn <= eastward <= full_turn
+
   (point.longitude.floor_mod(full_turn) + eastward + half_turn).floor_mod(full_turn) - half_turn
 }
 
@@ -209,6 +213,8 @@ fn Layout.counts_from_end(self, step: Int, parts: Parts) -> Bool {
 
 // Turns a heading along the span's path into one along the leg.
 fn Layout.heading(self, along_span: Int) -> Heading {
+  require -half_turn <= along_span <= half_turn
+
   unmirrored = if @is_mirrored { -along_span } else { along_span }
   (unmirrored + if @is_reversed { half_turn } else { 0 }).floor_mod(full_turn)
 }

@@ -116,7 +116,7 @@ fn try_sphere_gap(shape: Ellipsoid, ends: Ends, sphere_gap: Angle) -> Attempt {
   Triangle { departure, arrival, sweep } = triangle
   south = ends.south
   climb = mul(south.x, departure.x)
-  proof sphere.climb_stays_small(south, departure, climb, sweep)
+  proof sphere.circle_stays_small(south, departure, climb, sweep)
   arc = Arc {
     start: Station { height: south.y, climb },
     end: Station { height: ends.north.y, climb: mul(climb, sweep.x) - mul(south.y, sweep.y) },

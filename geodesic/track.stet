@@ -1,15 +1,23 @@
 // Finds evenly spaced places along a shortest path.
-import ../math/fixed { Fixed, Vector, mul, one }
-import ../math/search { Guess, Trial }
+
+must not panic
+
+import ../math/fixed { Fixed, Vector, mul, mul3, one, within }
+import ../math/search { Angle, Guess, Trial }
 import ../math/trig
 import ./ellipsoid { Arc, Ellipsoid, Station }
+import ./proofs/sphere
 import ./shortest { Attempt, Path }
 
 // A path that's cut into parts of equal length.
-pub type Track { path: Path, part_length: Fixed, mean_part_sweep: Fixed }
+pub type Track { path: Path, pub readonly parts: Int, part_length: Fixed, mean_part_sweep: Fixed }
+  claim -one / 3 <= @part_length * @parts <= one / 3 * 11
+  claim min(@path.arc.sweep, 0) <= @mean_part_sweep * @parts <= max(@path.arc.sweep, 0)
 
 // A latitude, and how far east it is of the path's start, in nanodegrees.
 pub data Place { latitude: Int, eastward: Int }
+  where -90 * trig.degree <= latitude <= 90 * trig.degree
+    and -360 * trig.degree <= eastward <= 360 * trig.degree
 
 // The start of a path as far as some place, and the cosine (x) and sine (y) of its sweep.
 data Portion { arc: Arc, sweep: Vector }
@@ -20,9 +28,11 @@ const tolerance: Fixed = one >> 52
 pub fn Track.new(shape: Ellipsoid, attempt: Attempt, parts: Int) -> Track {
   require parts >= 1
   proved require shortest.has_arrived(attempt)
+  claim result.parts == parts
 
   Track {
     path: attempt.found,
+    parts,
     part_length: shortest.length(shape, attempt) / parts,
     mean_part_sweep: attempt.found.arc.sweep / parts,
   }
@@ -30,26 +40,30 @@ pub fn Track.new(shape: Ellipsoid, attempt: Attempt, parts: Int) -> Track {
 
 // A portion's search has settled if the portion, measured afresh, is within 2^-52 radii of its
 // share of the path.
-spec fn Track.has_settled(self, shape: Ellipsoid, portion: Portion, parts: Int) -> Bool {
-  -(one >> 52) <= shape.length(portion.arc) - @part_length * parts <= one >> 52
+spec fn Track.has_settled(self, shape: Ellipsoid, portion: Portion, steps: Int) -> Bool {
+  -(one >> 52) <= shape.length(portion.arc) - @part_length * steps <= one >> 52
 }
 
 // Returns the place that's a number of parts along, or none if the search for it doesn't settle.
-pub fn Track.place(self, shape: Ellipsoid, parts: Int) -> Place? {
+pub fn Track.place(self, shape: Ellipsoid, steps: Int) -> Place? {
+  require 0 <= steps <= @parts
   claim if result is some(place) {
-    @find_portion(shape, parts) is some(portion)
-      and @has_settled(shape, portion, parts)
+    @find_portion(shape, steps) is some(portion)
+      and @has_settled(shape, portion, steps)
       and place == @end_of(shape, portion)
   }
 
-  @end_of(shape, try @find_portion(shape, parts))
+  @end_of(shape, try @find_portion(shape, steps))
 }
 
-fn Track.find_portion(self, shape: Ellipsoid, parts: Int) -> Portion? {
-  claim if result is some(portion) { @has_settled(shape, portion, parts) }
+fn Track.find_portion(self, shape: Ellipsoid, steps: Int) -> Portion? {
+  require 0 <= steps <= @parts
+  claim if result is some(portion) { @has_settled(shape, portion, steps) and @reaches(portion) }
 
-  length = @part_length * parts
-  mean_sweep = @mean_part_sweep * parts
+  proof fewer_is_nearer_zero(@part_length, steps, @parts)
+  proof fewer_is_nearer_zero(@mean_part_sweep, steps, @parts)
+  length = @part_length * steps
+  mean_sweep = @mean_part_sweep * steps
   height = @portion(mean_sweep).arc.end.height
   guess = Guess { at: mean_sweep, inverse_slope: shape.rough_stretch(one - mul(height, height)) }
   trial = try search.solve(guess, 0, @path.arc.sweep, sweep => {
@@ -60,9 +74,24 @@ fn Track.find_portion(self, shape: Ellipsoid, parts: Int) -> Portion? {
   trial.found
 }
 
-fn Track.portion(self, angle: Fixed) -> Portion {
+proof fn fewer_is_nearer_zero(part: Int, steps: Int, parts: Int) {
+  require 0 <= steps <= parts
+  claim min(part * parts, 0) <= part * steps <= max(part * parts, 0)
+}
+
+// Says that a portion ends at the height that the path has after the portion's sweep.
+spec fn Track.reaches(self, portion: Portion) -> Bool {
+  start = @path.arc.start
+  height = start.height * portion.sweep.x + start.climb * portion.sweep.y
+  portion.sweep.is_unit() and within(portion.arc.end.height * one - height, 4 * one)
+}
+
+fn Track.portion(self, angle: Angle) -> Portion {
+  claim @reaches(result)
+
   start = @path.arc.start
   sweep = trig.direction_of(angle)
+  proof sphere.circle_stays_small(@path.start_latitude, @path.departure, start.climb, sweep)
   end = Station {
     height: mul(start.height, sweep.x) + mul(start.climb, sweep.y),
     climb: mul(start.climb, sweep.x) - mul(start.height, sweep.y),
@@ -72,18 +101,32 @@ fn Track.portion(self, angle: Fixed) -> Portion {
 }
 
 fn Track.end_of(self, shape: Ellipsoid, portion: Portion) -> Place {
+  proved require @reaches(portion)
+
   // This is the place as seen from above the north pole, with the start's meridian along x.
   latitude = @path.start_latitude
   departure = @path.departure
   from_axis = Vector {
-    x: mul(latitude.x, portion.sweep.x) - mul(mul(latitude.y, departure.x), portion.sweep.y),
+    x: mul(latitude.x, portion.sweep.x) - mul3(latitude.y, departure.x, portion.sweep.y),
     y: mul(departure.y, portion.sweep.y),
   }
 
   height = portion.arc.end.height
+  proof {
+    spec climb_error = @path.arc.start.climb * one - latitude.x * departure.x
+    fixed.product_within(climb_error, portion.sweep.y, 2 * one, fixed.about_one)
+
+    // The start is to the sweep and the heading as the pole is to a latitude and a longitude.
+    spec rise = Vector { x: portion.sweep.y, y: portion.sweep.x }
+    sphere.is_on_sphere(latitude, rise, departure, from_axis.x, from_axis.y, height)
+    sphere.is_not_at_center(from_axis.x, from_axis.y, height)
+  }
+
   polar = from_axis.polar()
     else return Place { latitude: 90 * trig.degree * Int(height.sign()), eastward: 0 }
 
+  proof sphere.sweep_is_short(from_axis, Vector { x: height, y: polar.length })
+  proof fixed.parts_within(height, polar.length, fixed.about_one)
   Place {
     latitude: shape.latitude(Vector { x: polar.length, y: height }),
     eastward: trig.to_nanodegrees(trig.angle_of(polar.direction) - shape.lag(portion.arc)),

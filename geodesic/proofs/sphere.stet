@@ -77,14 +77,16 @@ pub proof fn is_not_at_center(x: Int, y: Int, height: Int) {
   claim height != 0 or not within(x, one / 2) or not within(y, one / 2)
 }
 
-// However far a great circle is followed, it climbs at a rate of no more than about 1.
-pub proof fn climb_stays_small(latitude: Vector, departure: Vector, climb: Int, sweep: Vector) {
+// However far a great circle is followed, its height and its climb are no more than about 1.
+pub proof fn circle_stays_small(latitude: Vector, departure: Vector, climb: Int, sweep: Vector) {
   require latitude.is_unit(), departure.is_unit(), is_short(sweep.x, sweep.y)
   require is_product(climb, latitude.x, departure.x)
   claim within(climb, about_one)
+  claim within(latitude.y * sweep.x + climb * sweep.y, one * one + one * one / 512)
   claim within(climb * sweep.x - latitude.y * sweep.y, one * one + one * one / 512)
 
   point_has_unit_length(latitude, departure, climb, mul(latitude.x, departure.y))
   fixed.parts_within(climb, latitude.y, about_one)
+  product_of_parts(latitude.y, climb, sweep.x, sweep.y)
   product_of_parts(climb, latitude.y, sweep.x, -sweep.y)
 }
