@@ -3,11 +3,13 @@
 
 pub module
 
+part proofs/globe
+
 must not panic
 
 import ./geodesic/ellipsoid { Ellipsoid }
 import ./geodesic/shortest { Attempt, Span }
-import ./geodesic/track { Track }
+import ./geodesic/track { Place, Track }
 import ./math/fixed
 import ./math/trig
 
@@ -31,6 +33,13 @@ spec fn is_same_place(a: Point, b: Point) -> Bool {
   a.latitude == b.latitude and (is_pole or (a.longitude - b.longitude) % full_turn == 0)
 }
 
+// Says that two points have both moved east by the same angle, apart from whole turns.
+internal spec fn is_shifted(a: Point, b: Point, new_a: Point, new_b: Point) -> Bool {
+  new_a.latitude == a.latitude
+    and new_b.latitude == b.latitude
+    and ((new_a.longitude - a.longitude) - (new_b.longitude - b.longitude)) % (360 * degree) == 0
+}
+
 pub data BadLatitude { latitude: Int }
 
 BadLatitude is Shown {
@@ -39,6 +48,11 @@ BadLatitude is Shown {
 
 // Makes a point from numbers that haven't been checked.
 pub fn Point.new(latitude: Int, longitude: Int) -> Point fails BadLatitude {
+  claim succeeds == (-90 * degree <= latitude <= 90 * degree)
+  claim if succeeds {
+    result.latitude == latitude and result.longitude == longitude
+  }
+
   Point { latitude: Latitude.of(latitude) else fail BadLatitude { latitude }, longitude }
 }
 
@@ -65,6 +79,14 @@ pub type Globe {
 
 // This works out the globe's series, so make a globe once and keep it.
 pub fn Globe.new(equatorial_radius_mm: Int, polar_radius_mm: Int) -> Globe fails BadRadii {
+  claim succeeds
+    == (0 < polar_radius_mm <= equatorial_radius_mm <= 1 << 61
+      and 10 * polar_radius_mm >= 9 * equatorial_radius_mm)
+  claim if succeeds {
+    result.equatorial_radius_mm == equatorial_radius_mm
+      and result.polar_radius_mm == polar_radius_mm
+  }
+
   if min(equatorial_radius_mm, polar_radius_mm) <= 0 { fail BadRadii.not_positive }
   if max(equatorial_radius_mm, polar_radius_mm) > max_radius_mm { fail BadRadii.too_large }
   if not ellipsoid.is_slightly_flattened(equatorial_radius_mm, polar_radius_mm) {
@@ -92,6 +114,7 @@ Unsettled is Shown {
 // Returns the length of the shortest path, to the nearest millimeter.
 pub fn Globe.distance_mm(self, from: Point, to: Point) -> Int fails Unsettled {
   claim never allocates
+  claim never panics
   claim terminates
   claim if is_same_place(from, to) { succeeds and result == 0 }
 
@@ -102,6 +125,7 @@ pub fn Globe.distance_mm(self, from: Point, to: Point) -> Int fails Unsettled {
 // Returns the length of the shortest path, and its headings to the nearest nanodegree.
 pub fn Globe.leg(self, from: Point, to: Point) -> Leg fails Unsettled {
   claim never allocates
+  claim never panics
   claim terminates
   claim if is_same_place(from, to) { succeeds and result.length_mm == 0 }
 
@@ -123,6 +147,7 @@ pub type Parts = Int where it >= 1
 // ends. The first is `from` and the last is `to`, just as they were given. The others are rounded
 // to the nearest nanodegree, and their longitudes are from -180 degrees up to 180.
 pub fn Globe.waypoints(self, from: Point, to: Point, parts: Parts) -> List<Point> fails Unsettled {
+  claim never panics
   claim terminates
   claim if succeeds {
     result.size == parts + 1 and result[0] == from and result[parts] == to
@@ -132,15 +157,22 @@ pub fn Globe.waypoints(self, from: Point, to: Point, parts: Parts) -> List<Point
     every i in 1..parts { -180 * degree <= result[i].longitude < 180 * degree }
   }
 
+  claim if succeeds {
+    every i in 1..parts { @is_waypoint(result[i], from, to, parts, i) }
+  }
+
   var points: List<Point> = [from]
   if lay_out(from, to) is some(layout) {
     course = Track(@shape, @solve(layout.span), parts)
     for step in 1..parts {
+      invariant points.size == step, points[0] == from
+      invariant every i in 1..step { @is_waypoint(points[i], from, to, parts, i) }
+      invariant every i in 1..step { -half_turn <= points[i].longitude < half_turn }
+
       is_from_end = layout.counts_from_end(step, parts)
       (start, steps) = if is_from_end { (to, parts - step) } else { (from, step) }
       place = course.place(@shape, steps) else fail Unsettled {}
-      eastward = if layout.is_mirrored { -place.eastward } else { place.eastward }
-      points.push(Point { latitude: place.latitude, longitude: east_of(start, eastward) })
+      points.push(layout.point(start, place))
     }
   } else {
     points.grow_by(parts - 1, Point { ..from, longitude: east_of(from, 0) })
@@ -150,9 +182,34 @@ pub fn Globe.waypoints(self, from: Point, to: Point, parts: Parts) -> List<Point
   points
 }
 
+// Says that a point is the one that's this many parts along a leg. It can't be, unless the search
+// for the path and the search along it both settle.
+spec fn Globe.is_waypoint(
+  self,
+  point: Point,
+  from: Point,
+  to: Point,
+  parts: Parts,
+  step: Int,
+) -> Bool {
+  require 0 <= step <= parts
+
+  layout = lay_out(from, to) else return point == Point { ..from, longitude: east_of(from, 0) }
+  attempt = shortest.find(@shape, layout.span) else return false
+  (start, steps) = if layout.counts_from_end(step, parts) {
+    (to, parts - step)
+  } else {
+    (from, step)
+  }
+
+  Track(@shape, attempt, parts).place(@shape, steps) is some(place)
+    and point == layout.point(start, place)
+}
+
 // Returns the longitude that's this far east of a point, from -180 degrees up to 180.
 fn east_of(point: Point, eastward: Int) -> Int {
   require -full_turn <= eastward <= full_turn
+  claim -half_turn <= result < half_turn, (result - point.longitude - eastward) % full_turn == 0
 
   (point.longitude.floor_mod(full_turn) + eastward + half_turn).floor_mod(full_turn) - half_turn
 }
@@ -203,18 +260,25 @@ fn eastward_gap(from: Point, to: Point) -> Int {
   (to.longitude.floor_mod(full_turn) - from.longitude.floor_mod(full_turn)).floor_mod(full_turn)
 }
 
+fn Layout.is_across_pole(self) -> Bool { @span.south == @span.north and @span.gap == half_turn }
+
 // Says whether a waypoint is measured from the leg's end. Both directions have to measure it from
 // the same point, or they could round it differently. Straight across a pole, neither point is the
 // southern or the western one, so the nearer is used.
 fn Layout.counts_from_end(self, step: Int, parts: Parts) -> Bool {
-  is_across_pole = @span.south == @span.north and @span.gap == half_turn
-  if is_across_pole { step > parts / 2 } else { @is_reversed }
+  if @is_across_pole() { step > parts / 2 } else { @is_reversed }
+}
+
+// Turns a place along the span's path into a point along the leg.
+fn Layout.point(self, start: Point, place: Place) -> Point {
+  eastward = if @is_mirrored { -place.eastward } else { place.eastward }
+  Point { latitude: place.latitude, longitude: east_of(start, eastward) }
 }
 
 // Turns a heading along the span's path into one along the leg.
 fn Layout.heading(self, along_span: Int) -> Heading {
   require -half_turn <= along_span <= half_turn
 
-  unmirrored = if @is_mirrored { -along_span } else { along_span }
-  (unmirrored + if @is_reversed { half_turn } else { 0 }).floor_mod(full_turn)
+  forward = (if @is_mirrored { -along_span } else { along_span }).floor_mod(full_turn)
+  if @is_reversed { (forward + half_turn) % full_turn } else { forward }
 }

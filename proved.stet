@@ -1,6 +1,6 @@
 // The laws that compare two calls. This file is only here for its proofs, and users can't import
 // it.
-import ./globe { Globe, Point, degree }
+import ./globe { Globe, Parts, Point, degree, is_shifted }
 
 pub proof fn same_length_both_ways(planet: Globe, a: Point, b: Point) {
   claim if planet.distance_mm(a, b) returns out and planet.distance_mm(b, a) returns back {
@@ -10,16 +10,48 @@ pub proof fn same_length_both_ways(planet: Globe, a: Point, b: Point) {
   claim if planet.distance_mm(a, b) succeeds { planet.distance_mm(b, a) succeeds }
 }
 
+// Such a leg's return is the same leg, shifted by half a turn.
+spec fn is_across_pole(a: Point, b: Point) -> Bool {
+  a.latitude == b.latitude and (b.longitude - a.longitude).floor_mod(360 * degree) == 180 * degree
+}
+
+spec fn is_one_pole(a: Point, b: Point) -> Bool {
+  a.latitude == b.latitude and (a.latitude == 90 * degree or a.latitude == -90 * degree)
+}
+
+spec fn is_one_point(a: Point, b: Point) -> Bool {
+  a.latitude == b.latitude and (b.longitude - a.longitude) % (360 * degree) == 0
+}
+
+spec fn are_opposite(a: Int, b: Int) -> Bool { a - b == 180 * degree or b - a == 180 * degree }
+
+pub proof fn opposite_headings_both_ways(planet: Globe, a: Point, b: Point) {
+  require not is_one_point(a, b), not is_one_pole(a, b), not is_across_pole(a, b)
+
+  claim if planet.leg(a, b) returns out and planet.leg(b, a) returns back {
+    are_opposite(back.start_heading, out.final_heading)
+      and are_opposite(back.final_heading, out.start_heading)
+  }
+
+  globe.way_back_is_reversed(a, b)
+}
+
+pub proof fn same_waypoints_both_ways(planet: Globe, a: Point, b: Point, parts: Parts, i: Int) {
+  require 0 <= i <= parts
+
+  claim if planet.waypoints(a, b, parts) returns out
+      and planet.waypoints(b, a, parts) returns back {
+    out[i].latitude == back[parts - i].latitude
+      and (out[i] == back[parts - i]
+        or is_one_pole(a, b)
+        or (is_across_pole(a, b) and 2 * i == parts))
+  }
+}
+
 pub proof fn leg_has_that_length(planet: Globe, a: Point, b: Point) {
   claim if planet.leg(a, b) returns leg and planet.distance_mm(a, b) returns length {
     leg.length_mm == length
   }
-}
-
-spec fn is_shifted(a: Point, b: Point, new_a: Point, new_b: Point) -> Bool {
-  new_a.latitude == a.latitude
-    and new_b.latitude == b.latitude
-    and ((new_a.longitude - a.longitude) - (new_b.longitude - b.longitude)) % (360 * degree) == 0
 }
 
 pub proof fn shift_changes_nothing(planet: Globe, a: Point, b: Point, new_a: Point, new_b: Point) {
@@ -36,8 +68,29 @@ pub proof fn shift_changes_nothing(planet: Globe, a: Point, b: Point, new_a: Poi
 
   claim if planet.leg(a, b) succeeds { planet.leg(new_a, new_b) succeeds }
 
-  prove (new_b.longitude - new_a.longitude).floor_mod(360 * degree)
-    == (b.longitude - a.longitude).floor_mod(360 * degree)
-  prove (new_a.longitude - new_b.longitude).floor_mod(360 * degree)
-    == (a.longitude - b.longitude).floor_mod(360 * degree)
+  globe.shift_keeps_layout(a, b, new_a, new_b)
+}
+
+pub proof fn shift_moves_waypoints(
+  planet: Globe,
+  a: Point,
+  b: Point,
+  new_a: Point,
+  new_b: Point,
+  parts: Parts,
+  i: Int,
+) {
+  require is_shifted(a, b, new_a, new_b), 0 <= i <= parts
+
+  claim if planet.waypoints(a, b, parts) returns points
+      and planet.waypoints(new_a, new_b, parts) returns shifted {
+    is_shifted(a, points[i], new_a, shifted[i])
+  }
+
+  globe.shift_keeps_layout(a, b, new_a, new_b)
+  if planet.waypoints(a, b, parts) returns points
+      and planet.waypoints(new_a, new_b, parts) returns shifted
+      and 0 < i < parts {
+    globe.shift_moves_waypoint(planet, a, b, points[i], new_a, new_b, shifted[i], parts, i)
+  }
 }

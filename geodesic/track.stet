@@ -125,6 +125,7 @@ fn Track.end_of(self, shape: Ellipsoid, portion: Portion) -> Place {
   polar = from_axis.polar()
     else return Place { latitude: 90 * trig.degree * Int(height.sign()), eastward: 0 }
 
+  proof trig.short_fits_table(polar.direction)
   proof sphere.sweep_is_short(from_axis, Vector { x: height, y: polar.length })
   proof fixed.parts_within(height, polar.length, fixed.about_one)
   Place {
