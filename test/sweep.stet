@@ -1,5 +1,5 @@
 // Runs 100,000 hard legs through the built package, or as many as its argument says, to show that
-// every search settles and nothing panics. Then it cuts a long leg into as many parts.
+// every search settles. Then it cuts a long leg into as many parts.
 import globe { Point, degree, earth }
 import random
 import ../tests/voyages
@@ -14,6 +14,15 @@ fn main() -> u8 {
       voyage = voyages.draw(edit rng, planet)
       _ = planet.leg(voyage.from, voyage.to)
       _ = planet.waypoints(voyage.from, voyage.to, 3)
+    }
+
+    // Straight across a pole, it isn't proved that the way back has the opposite headings.
+    from = voyages.draw_point(edit rng)
+    to = Point { ..from, longitude: from.longitude + 180 * degree }
+    turn = planet.leg(to, from).start_heading - planet.leg(from, to).final_heading
+    if from.latitude.abs() != 90 * degree and turn.abs() != 180 * degree {
+      Log.line("the way back across the pole to {from} doesn't have the opposite heading")
+      return 1
     }
   }
 
