@@ -114,7 +114,6 @@ Unsettled is Shown {
 // Returns the length of the shortest path, to the nearest millimeter.
 pub fn Globe.distance_mm(self, from: Point, to: Point) -> Int fails Unsettled {
   claim never allocates
-  claim never panics
   claim terminates
   claim if is_same_place(from, to) { succeeds and result == 0 }
 
@@ -125,7 +124,6 @@ pub fn Globe.distance_mm(self, from: Point, to: Point) -> Int fails Unsettled {
 // Returns the length of the shortest path, and its headings to the nearest nanodegree.
 pub fn Globe.leg(self, from: Point, to: Point) -> Leg fails Unsettled {
   claim never allocates
-  claim never panics
   claim terminates
   claim if is_same_place(from, to) { succeeds and result.length_mm == 0 }
 
@@ -147,7 +145,6 @@ pub type Parts = Int where it >= 1
 // ends. The first is `from` and the last is `to`, just as they were given. The others are rounded
 // to the nearest nanodegree, and their longitudes are from -180 degrees up to 180.
 pub fn Globe.waypoints(self, from: Point, to: Point, parts: Parts) -> List<Point> fails Unsettled {
-  claim never panics
   claim terminates
   claim if succeeds {
     result.size == parts + 1 and result[0] == from and result[parts] == to

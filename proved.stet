@@ -87,7 +87,6 @@ pub proof fn shift_moves_waypoints(
     is_shifted(a, points[i], new_a, shifted[i])
   }
 
-  globe.shift_keeps_layout(a, b, new_a, new_b)
   if planet.waypoints(a, b, parts) returns points
       and planet.waypoints(new_a, new_b, parts) returns shifted
       and 0 < i < parts {

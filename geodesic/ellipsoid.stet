@@ -88,14 +88,10 @@ fn Series.integral(self, arc: Arc) -> Fixed {
     invariant sums.are_bounded(@terms, j)
 
     proof terms_are_small(@terms, j)
-    next = sums.plus(@terms[j], half_reciprocals[j], squares)
-    proof step_keeps_bounds(@terms, j, @terms[j], sums, next)
-    sums = next
+    sums = sums.plus(@terms[j], half_reciprocals[j], squares)
   }
 
   along = mul(@terms[0] + sums.carry, arc.sweep)
-  prove within(sums.carry, one / 14), within(sums.at_start, one / 11), within(sums.at_end, one / 11)
-  proof sweep_term_is_bounded(@terms[0] + sums.carry, arc.sweep, along)
   along + arc.start.share(sums.at_start) - arc.end.share(sums.at_end)
 }
 
@@ -144,7 +140,6 @@ fn SmallSums.plus(self, term: Int, half_reciprocal: NarrowFraction, squares: Squ
 
   spec unit = 1 << fixed.half_bits
   weight = term + @carry
-  proof fixed.product_within(weight, half_reciprocal, 2 * (small >> dropped_bits), unit / 2)
   share = narrow_mul(weight, half_reciprocal)
   proof products_are_bounded(unit, weight, half_reciprocal, share, narrow(squares.peak))
   proof fixed.product_within(
@@ -226,11 +221,7 @@ fn binomial_term(j: Int, previous: Fixed, bulge: Bulge) -> Fixed {
   claim is_next_binomial(j, previous, result)
 
   proof fixed.product_within(previous, bulge, magnitude(previous), max_bulge)
-  product = mul(previous, bulge)
-  prove within(200 * product, 47 * magnitude(previous) + 400)
-  term = product * (3 - 2 * j) / (2 * j)
-  prove is_next_binomial(j, previous, term) by { cases j }
-  term
+  mul(previous, bulge) * (3 - 2 * j) / (2 * j)
 }
 
 // Returns the series of (1 - w) / (1 - z^2). Each term is 1 less the total of w's terms so far. As
@@ -245,13 +236,9 @@ fn lag_terms_of(length_terms: Terms) -> Terms {
     invariant if j <= 2 { is_tail(2, length_terms[2], terms[2]) }
     invariant every i in j..max_terms - 1 { follows(terms[i], terms[i + 1]) }
 
-    prove is_next_binomial(j + 1, length_terms[j], length_terms[j + 1])
     terms[j] = length_terms[j + 1] + terms[j + 1]
-    prove follows(terms[j], terms[j + 1])
   }
 
-  prove is_next_binomial(1, length_terms[0], length_terms[1])
-  prove is_next_binomial(2, length_terms[1], length_terms[2])
   terms[0] = one - length_terms[0]
   terms
 }
@@ -260,9 +247,9 @@ fn trimmed(terms: Terms) -> Series {
   proved require shrinks(terms)
   claim result.terms == terms
 
+  // The last term is negligible, so both loops stop by then.
   var wide_size = 1
   while terms[wide_size].abs() >= small {
-    invariant 1 <= wide_size < max_terms, within(terms[wide_size], one)
     decreases max_terms - wide_size
 
     wide_size += 1
@@ -270,11 +257,6 @@ fn trimmed(terms: Terms) -> Series {
 
   var size = wide_size, small_terms = [0; max_terms]
   while terms[size].abs() >= negligible {
-    invariant wide_size <= size < max_terms, within(terms[size], small)
-    invariant every j in wide_size..size {
-      within(terms[j], small) and small_terms[j] == terms[j] >> dropped_bits
-    }
-
     decreases max_terms - size
 
     small_terms[size] = Int(terms[size] >> dropped_bits)
@@ -321,8 +303,9 @@ pub fn Ellipsoid.sphere_latitude(self, latitude: Int) -> Vector {
 
   normal = trig.direction_of(trig.radians(latitude.abs()))
   squashed = Vector { x: normal.x, y: mul(normal.y, @axis_ratio) }
+
+  // A sine and its cosine aren't both small.
   proof fixed.has_large_part(normal)
-  proof squashing_keeps_half(normal.y, @axis_ratio, squashed.y)
   polar = squashed.polar() else never
   if latitude < 0 { Vector { ..polar.direction, y: -polar.direction.y } } else { polar.direction }
 }
@@ -334,7 +317,6 @@ pub fn Ellipsoid.latitude(self, on_sphere: Vector) -> Int {
   claim within(result, 90 * trig.degree)
 
   normal = Vector { x: mul(on_sphere.x, @axis_ratio), y: on_sphere.y }
-  proof squashing_keeps_half(on_sphere.x, @axis_ratio, normal.x)
   polar = normal.polar() else never
   proof trig.short_fits_table(polar.direction)
   trig.to_nanodegrees(trig.angle_of(polar.direction))

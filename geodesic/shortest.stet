@@ -223,6 +223,5 @@ pub fn heading(course: Vector) -> Int {
   claim within(result, 180 * degree)
 
   polar = course.polar() else never
-  proof trig.short_fits_table(polar.direction)
   trig.to_nanodegrees(trig.angle_of(polar.direction))
 }

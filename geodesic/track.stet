@@ -126,8 +126,6 @@ fn Track.end_of(self, shape: Ellipsoid, portion: Portion) -> Place {
     else return Place { latitude: 90 * trig.degree * Int(height.sign()), eastward: 0 }
 
   proof trig.short_fits_table(polar.direction)
-  proof sphere.sweep_is_short(from_axis, Vector { x: height, y: polar.length })
-  proof fixed.parts_within(height, polar.length, fixed.about_one)
   Place {
     latitude: shape.latitude(Vector { x: polar.length, y: height }),
     eastward: trig.to_nanodegrees(trig.angle_of(polar.direction) - shape.lag(portion.arc)),

@@ -106,8 +106,8 @@ pub fn rough_mul_div(x: Fixed, numerator: Fixed, denominator: Fixed) -> Fixed? {
   if width > fraction_bits + 3 { return none }
 
   product = i128(leading_bits(x)) * leading_bits(numerator)
+  proof product_within(leading_bits(x), leading_bits(numerator), 1 << 61, 1 << 61)
   quotient = product / leading_bits(denominator)
-  prove within(product, 1 << 122)
   prove within(quotient, 1 << 62)
   proof if width >= half_bits {
     product_within(quotient, 1 << (width - half_bits), 1 << 62, 1 << 64)
@@ -122,6 +122,8 @@ fn leading_bits(x: i128) -> Int {
   claim within(result, 1 << 61), not within(result, (1 << 60) - 1)
 
   scaled = shifted(x, half_bits - bit_width(x))
+
+  // For each width, the shift is by a constant.
   prove within(scaled, 1 << 61) and not within(scaled, (1 << 60) - 1) by { cases bit_width(x) }
   Int(scaled)
 }
@@ -171,22 +173,13 @@ pub fn Vector.polar(self) -> Polar? {
   prove one * one / 4 <= x * x + y * y <= 2 * one * one
   square = mul(x, x) + mul(y, y)
   inverse = inverse_sqrt(square)
-  proof direction_is_unit(x, y, square, inverse, mul(x, inverse), mul(y, inverse))
-  proof root_is_not_too_long(square, inverse, mul(square, inverse))
-  proof length_scales_back(
-    @x,
-    @y,
-    1 << scale,
-    x,
-    y,
-    mul(square, inverse),
-    (mul(square, inverse) << 1) >> scale,
-  )
-
-  Polar {
-    length: (mul(square, inverse) << 1) >> scale,
-    direction: Vector { x: mul(x, inverse), y: mul(y, inverse) },
-  }
+  root = mul(square, inverse)
+  proof root_is_not_too_long(square, inverse, root)
+  length = (root << 1) >> scale
+  direction = Vector { x: mul(x, inverse), y: mul(y, inverse) }
+  proof direction_is_unit(x, y, square, inverse, direction.x, direction.y)
+  proof length_scales_back(@x, @y, 1 << scale, x, y, root, length)
+  Polar { length, direction }
 }
 
 // Entry i is 2^11 / sqrt((i + 1/2) / 256).
@@ -205,20 +198,16 @@ fn inverse_sqrt(x: Fixed) -> Fixed {
   for _ in 0..3 {
     invariant is_inverse_sqrt(root << half_bits, x, 100)
 
-    proof shortfall_is_close(
-      x,
-      root << half_bits,
-      narrow_mul(narrow_x, root) << half_bits,
-      narrow_mul(narrow_mul(narrow_x, root), root) << half_bits,
-    )
-    shortfall = (1 << half_bits) - narrow_mul(narrow_mul(narrow_x, root), root)
-    proof newton_step(
-      x,
-      root << half_bits,
-      shortfall << half_bits,
-      (root + (narrow_mul(root, shortfall) >> 1)) << half_bits,
-    )
-    root += narrow_mul(root, shortfall) >> 1
+    // The low half of x barely matters here.
+    proof product_within(x - (narrow_x << half_bits), root, 1 << half_bits, 3 << half_bits)
+    once = narrow_mul(narrow_x, root)
+    proof next_product_fits(x, root << half_bits, once << half_bits)
+    twice = narrow_mul(once, root)
+    shortfall = (1 << half_bits) - twice
+    proof shortfall_is_close(x, root << half_bits, once << half_bits, twice << half_bits)
+    next = root + (narrow_mul(root, shortfall) >> 1)
+    proof newton_step(x, root << half_bits, shortfall << half_bits, next << half_bits)
+    root = next
   }
 
   wide_root = i128(root) << half_bits

@@ -172,7 +172,6 @@ fn small_arcsine(sine: Fixed) -> Fixed {
   prove -1 <= square <= one / 3
   tail = one / 40 * 3 + mul(square, one / 112 * 5 + mul(square, one / 1152 * 35))
   prove within(tail, one / 8)
-  prove within(one / 6 + mul(square, tail), one / 2)
   proof fixed.product_within(sine, square, sine.abs(), one / 2)
   proof fixed.product_within(
     mul(sine, square),

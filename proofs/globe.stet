@@ -5,11 +5,6 @@ part of globe
 internal proof fn shift_keeps_layout(a: Point, b: Point, new_a: Point, new_b: Point) {
   require is_shifted(a, b, new_a, new_b)
   claim lay_out(new_a, new_b) == lay_out(a, b)
-
-  prove (new_b.longitude - new_a.longitude).floor_mod(full_turn)
-    == (b.longitude - a.longitude).floor_mod(full_turn)
-  prove (new_a.longitude - new_b.longitude).floor_mod(full_turn)
-    == (a.longitude - b.longitude).floor_mod(full_turn)
 }
 
 internal proof fn shift_moves_waypoint(
@@ -29,7 +24,6 @@ internal proof fn shift_moves_waypoint(
   claim is_shifted(a, point, new_a, new_point)
 
   shift_keeps_layout(a, b, new_a, new_b)
-  prove is_shifted(a, point, new_a, new_point) or is_shifted(b, point, new_b, new_point)
 }
 
 internal proof fn way_back_is_reversed(a: Point, b: Point) {

@@ -7,9 +7,6 @@ proof fn ratios_are_near_one(equatorial: Int, polar: Int, ratio: Int, inverse: I
   require ratio * equatorial <= polar * one < (ratio + 1) * equatorial
   require inverse * polar <= equatorial * one < (inverse + 1) * polar
   claim one / 10 * 9 <= ratio <= one, one <= inverse <= one / 9 * 10 + 10
-
-  prove 10 * (ratio + 1) * equatorial > 9 * one * equatorial
-  prove 9 * inverse * polar <= 10 * one * polar
 }
 
 // Each of the length's terms is under a quarter of the one before, and the first three shrink
@@ -49,9 +46,6 @@ proof fn binomial_terms_shrink(terms: Terms) {
   require 0 <= terms[0] <= one, are_binomial(terms, max_terms)
   claim shrinks(terms)
 
-  prove is_next_binomial(1, terms[0], terms[1]), is_next_binomial(2, terms[1], terms[2])
-  prove is_next_binomial(3, terms[2], terms[3])
-
   last_is_negligible(terms, 3)
 }
 
@@ -62,11 +56,7 @@ proof fn last_is_negligible(terms: Terms, j: Int) {
   decreases max_terms - j
   claim within(terms[max_terms - 1], negligible - 1)
 
-  if j < max_terms - 1 {
-    prove is_next_binomial(j + 1, terms[j], terms[j + 1])
-    shift_of_sum(2 * (max_terms - 2 - j), 2)
-    last_is_negligible(terms, j + 1)
-  }
+  if j < max_terms - 1 { last_is_negligible(terms, j + 1) }
 }
 
 spec fn Sums.are_within(self, carry_limit: Int, end_limit: Int) -> Bool {
@@ -98,10 +88,6 @@ proof fn products_are_bounded(unit: Int, weight: Int, fraction: Int, share: Int,
   require share * unit <= weight * fraction < (share + 2) * unit
   claim within(2 * share, magnitude(weight) + 4), within(weight - share, magnitude(weight) + 2)
   claim within((weight - share) * peak, (magnitude(weight) + 8) * unit)
-
-  prove min(0, weight) - 4 <= 2 * share <= max(0, weight) by { cases unit == one, weight < 0 }
-
-  fixed.product_within(weight - share, peak, magnitude(weight) + 2, unit + 1)
 }
 
 proof fn step_keeps_bounds(terms: Terms, j: Int, term: Int, sums: Sums, next: Sums) {
@@ -112,28 +98,11 @@ proof fn step_keeps_bounds(terms: Terms, j: Int, term: Int, sums: Sums, next: Su
   }
 
   claim next.are_bounded(terms, j)
-
-  prove j == 1 or follows(terms[j - 1], terms[j])
 }
 
 proof fn terms_are_small(terms: Terms, j: Int) {
   require shrinks(terms), 1 <= j < max_terms
   claim within(terms[j], one / 8)
 
-  if j > 1 {
-    terms_are_small(terms, j - 1)
-    prove follows(terms[j - 1], terms[j])
-  }
-}
-
-proof fn sweep_term_is_bounded(weight: Int, sweep: Angle, product: Int) {
-  require -one / 14 <= weight <= one + one / 14, fixed.is_product(product, weight, sweep)
-  claim within(product, one / 5 * 17)
-  claim if weight >= 0 { product >= -one / 20 }
-  claim if weight <= one / 9 + one / 14 { within(product, one / 12 * 7) }
-}
-
-proof fn squashing_keeps_half(x: Int, ratio: Int, product: Int) {
-  require one / 2 <= ratio <= one, fixed.is_product(product, x, ratio)
-  claim within(x, 2 * magnitude(product) + 4), min(x, 0) - 2 <= product <= max(x, 0)
+  if j > 1 { terms_are_small(terms, j - 1) }
 }

@@ -60,15 +60,12 @@ pub proof fn is_on_sphere(from: Vector, to: Vector, turn: Vector, north: Int, ea
   fixed.product_within(from.y, out * one - to.x * turn.x, about_one, 2 * one)
   tilt_keeps_length(from, out, to.y, up, north)
   fixed.parts_within(north, east, about_one)
-  fixed.parts_within(north, up, about_one)
 }
 
 pub proof fn sweep_is_short(course: Vector, sweep: Vector) {
   require within(course.square() + sweep.x * sweep.x - one * one, one * one / 1024)
   require 4096 * sweep.y * sweep.y <= 4097 * course.square()
   claim is_short(sweep.x, sweep.y)
-
-  prove sweep.x * sweep.x >= 0
 }
 
 // A point on the sphere can't be both on its axis and on its equator.
@@ -88,5 +85,4 @@ pub proof fn circle_stays_small(latitude: Vector, departure: Vector, climb: Int,
   point_has_unit_length(latitude, departure, climb, mul(latitude.x, departure.y))
   fixed.parts_within(climb, latitude.y, about_one)
   product_of_parts(latitude.y, climb, sweep.x, sweep.y)
-  product_of_parts(climb, latitude.y, sweep.x, -sweep.y)
 }

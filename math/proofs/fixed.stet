@@ -41,7 +41,13 @@ proof fn seed_is_close(x: Int, i: Int) {
   prove seeds_are_good
   prove is_good_seed(i, inverse_sqrt_seeds[i])
   mul_monotonic(i * one, 256 * x, seed * seed)
-  mul_monotonic(256 * x, (i + 1) * one, seed * seed)
+}
+
+proof fn next_product_fits(x: Int, root: Int, once: Int) {
+  require is_inverse_sqrt(root, x, 100), within(once * one - x * root, narrow_error())
+  claim within(once * root, 2 * one * one)
+
+  product_within(once * one - x * root, root, narrow_error(), 3 * one)
 }
 
 proof fn shortfall_is_close(x: Int, root: Int, once: Int, twice: Int) {
@@ -65,9 +71,7 @@ proof fn newton_step(x: Int, root: Int, shortfall: Int, next: Int) {
   spec sum = 2 * one * next + root * gain
   spec error = (one - shortfall) * one * one - x * root * root
   prove within(shortfall, one / 99)
-  prove within(next, 3 * one)
   product_within(step_error, sum, narrow_error(), 16 * one * one)
-  product_within(x, step_error * sum, 2 * one, narrow_error() * 16 * one * one)
   product_within(error, gain * gain, 4 * one * narrow_error(), 9 * one * one)
   product_within(shortfall * shortfall, 3 * one + shortfall, one * one / 9800, 4 * one)
   prove within(8192 * (x * next * next - one * one * one), one * one * one)
@@ -83,7 +87,6 @@ proof fn direction_is_unit(x: Int, y: Int, square: Int, inverse: Int, unit_x: In
   square_of_rounded(unit_x, x * inverse)
   square_of_rounded(unit_y, y * inverse)
   product_within(square * one - (x * x + y * y), inverse * inverse, 4 * one, 9 * one * one)
-  prove within(unit_x * unit_x + unit_y * unit_y - one * one, one * one / 4096)
   parts_within(unit_x, unit_y, about_one)
 }
 
@@ -101,12 +104,9 @@ pub proof fn has_large_part(vector: Vector) {
 proof fn root_is_not_too_long(square: Int, inverse: Int, root: Int) {
   require one / 4 - 4 <= square <= 2 * one, is_inverse_sqrt(inverse, square, 8192)
   require is_product(root, square, inverse)
-  claim root >= one / 8, 8192 * root * root <= 8193 * square * one
-
-  prove root >= one / 8
+  claim one / 8 <= root <= 5 * one, 8192 * root * root <= 8193 * square * one
 
   product_grows(root * one, root * one, square * inverse, square * inverse)
-  mul_monotonic(8192 * square * inverse * inverse, 8193 * one * one * one, square)
 }
 
 proof fn length_scales_back(
@@ -125,18 +125,8 @@ proof fn length_scales_back(
   claim 0 <= length, 4096 * length * length <= 4097 * (x * x + y * y)
   claim within(x, 8 * (length + 1)), within(y, 8 * (length + 1))
 
-  prove 0 <= length
-
   square_of_rounded(2 * scaled_x, x * factor * one)
   square_of_rounded(2 * scaled_y, y * factor * one)
   product_grows(length * factor, length * factor, 2 * root, 2 * root)
   product_grows(one / 8, one / 8, root, root)
-  cancel(4096 * length * length, 4097 * (x * x + y * y), factor * factor)
-  cancel(magnitude(x), 8 * (length + 1), factor)
-  cancel(magnitude(y), 8 * (length + 1), factor)
-}
-
-proof fn cancel(a: Int, b: Int, factor: Int) {
-  require factor >= 1, a * factor <= b * factor
-  claim a <= b
 }

@@ -25,9 +25,6 @@ proof fn small_turn_keeps_length(steps: Int, cosine: Int, sine: Int, x: Fixed, y
   prove sines_are_on_circle
   prove is_on_circle(steps & (steps_per_turn - 1))
   prove near == direction_of_steps(steps & (steps_per_turn - 1))
-  prove within(near.x, one),
-    within(near.y, one),
-    within(near.square() - one * one, one * one / 1_000_000)
   prove within(x, about_one), within(y, about_one)
   prove within(cosine * cosine + sine * sine - one * one, one * one / 10_000)
   fixed.product_within(
@@ -96,14 +93,9 @@ proof fn entry_is_near(entry: Int, x: Fixed, y: Fixed) {
   prove entries_leave_little
   prove leaves_little(entry)
   mul_monotonic((one >> 10) * entry, y, near.x)
-  mul_monotonic(y, (one >> 10) * (entry + 1), near.x)
-  mul_monotonic(x, about_one, near.y)
-  prove -(step / 3 * 2 * steps + 2) * one <= y * near.x - x * near.y <= (one / 16 * 9 + 2) * one
 }
 
 pub proof fn short_fits_table(vector: Vector) {
   require fixed.is_short(vector.x, vector.y)
   claim fits_table(vector)
-
-  fixed.parts_within(vector.x, vector.y, about_one)
 }
