@@ -12,7 +12,8 @@
 5. Every pair of points gets the shortest path, to the millimeter, even when they're nearly opposite.
 6. Every machine gives the same digits.
 7. Waypoints lie on the leg and are evenly spaced, from its start to its end.
-8. The way back has the opposite headings and the same waypoints, to the last digit.
+8. The way back has the opposite headings and the same waypoints, to the last digit, apart from the cases under Other rules.
+9. No call panics, whatever its arguments, unless memory runs out.
 
 ## Other rules
 - Between identical points, both headings are 0, and the waypoints between the ends repeat that place.
