@@ -26,9 +26,9 @@ fn main() {
 | `earth` | WGS 84, with its polar radius rounded to a whole millimeter. | |
 | `Globe(equatorial_mm, polar_mm)` | Makes another globe. It fails unless the polar radius is 90% to 100% of the equatorial one, and both are from 1 to 2^61. | |
 | `Point(latitude, longitude)` | Makes a point. It fails if the latitude is past a pole. Any Int is a longitude, and `degree` is 10^9. | |
-| `earth.distance_mm(from, to)` | Returns the length of the shortest path. | 1.5 µs |
-| `earth.leg(from, to)` | Returns that length, and the headings as you leave and as you arrive, clockwise from north. | 1.8 µs, or 4 µs between nearly opposite points |
-| `earth.waypoints(from, to, parts)` | Cuts the path into equal parts, and returns `parts + 1` points, including both ends. | 1 µs a point |
+| `earth.distance_mm(from, to)` | Returns the length of the shortest path. | 1.1 µs |
+| `earth.leg(from, to)` | Returns that length, and the headings as you leave and as you arrive, clockwise from north. | 1.3 µs, or 3 µs between nearly opposite points |
+| `earth.waypoints(from, to, parts)` | Cuts the path into equal parts, and returns `parts + 1` points, including both ends. | 0.7 µs a point |
 
 Answers are rounded to the nearest millimeter or nanodegree. The last three calls fail with `Unsettled` if a search doesn't settle, though no input is known to cause that. NOTES.md says what happens at the poles, and when two paths are equally short.
 
