@@ -178,3 +178,28 @@ test "headings are right near the poles, where two shortest paths have only just
   leg = Globe(equatorial, polar).leg(Point(-latitude, 0), Point(latitude, gap))
   expect leg.start_heading == heading
 }
+
+// The answers are from tests/make_reference.py.
+test "headings and waypoints are right on a near-sphere, where two paths have only just parted" {
+  (planet, latitude, gap, heading, third) = each(
+    (
+      Globe(6_371_000_000, 6_370_999_999),
+      17_127_845_425,
+      179_999_999_973,
+      89_999_856_692,
+      Point(-8_467_612_627, 61_112_478_964),
+    ),
+    (
+      Globe(989_615_769_577, 989_615_769_562),
+      42_857_408_509,
+      179_999_999_998,
+      89_999_990_430,
+      Point(-19_882_233_294, 67_060_655_796),
+    ),
+  )
+
+  from = Point(-latitude, 0)
+  to = Point(latitude, gap)
+  expect planet.leg(from, to).start_heading == heading
+  expect planet.waypoints(from, to, 3)[1] == third
+}
