@@ -1,12 +1,16 @@
-"""Prints COUNT legs and their answers, for reference.tests. It needs mpmath.
+"""Prints legs and their answers, for reference.tests. It needs mpmath.
 
-    python3 tests/make_reference.py 400 > tests/reference.txt
+    python3 tests/make_reference.py 400 100 > tests/reference.txt
+
+The arguments say how many legs to draw on fixed globes, and how many more on globes that are tuned
+to put them just where one shortest path parts into two.
 
 It shares no method with the package. It bisects on the starting heading, as in Karney's "Algorithms
 for geodesics", and sums the integrals by Gauss's rule with 320-bit floats.
 """
 import random
 import sys
+from fractions import Fraction
 from multiprocessing import Pool
 
 from mpmath import atan2, cos, cospi, hypot, mp, mpf, nint, pi, sin, sinpi, sqrt
@@ -62,10 +66,13 @@ class Geodesic:
     def length(self, arc):
         return integral(self.stretch, self.start, arc)
 
+    def lag(self, arc):
+        rate = lambda s: (1 - self.ratio**2) / (1 + self.stretch(s))
+        return self.sin_alpha0 * integral(rate, self.start, arc)
+
     def longitude(self, arc):
         omega = atan2(self.sin_alpha0 * sin(arc), cos(arc))
-        lag = integral(lambda s: (1 - self.ratio**2) / (1 + self.stretch(s)), self.start, arc)
-        return omega - self.start_omega - self.sin_alpha0 * lag
+        return omega - self.start_omega - self.lag(arc)
 
     def latitude(self, arc):
         cos_beta = hypot(self.sin_alpha0, self.cos_alpha0 * cos(arc))
@@ -143,11 +150,28 @@ def draw(rng):
     return a, b, latitude1, latitude2, gap * rng.choice([-1, 1])
 
 
-def row(seed):
-    leg = draw(random.Random(seed))
+def draw_parting(rng):
+    """Draws a leg, and then radii that put it just to either side of where its path parts."""
+    latitude = rng.choice([rng.randint(0, POLE - 1), POLE - int(2 ** rng.uniform(6, 33))])
+    most = HALF * cospi(mpf(latitude) / HALF) / 11
+    shortfall = int(most ** (rng.random() ** 2))
+
+    def miss(ratio):
+        line = Geodesic(ratio, -latitude, pi / 2)
+        return pi * shortfall / HALF - line.lag(line.start + pi)
+
+    ratio = bisect(miss, mpf(9) / 10, mpf(1))
+    radii = Fraction(int(ratio * 2**150), 2**150).limit_denominator(2 ** rng.randint(38, 61))
+    nudge = rng.choice([0, 0, 0, -1, 1])
+    return radii.denominator, radii.numerator, -latitude, latitude + nudge, HALF - shortfall
+
+
+def row(draw_leg, seed):
+    leg = draw_leg(random.Random(seed))
     return " ".join(str(n) for n in [*leg, *(int(nint(1000 * x)) for x in answer(*leg))])
 
 
 if __name__ == "__main__":
     with Pool() as pool:
-        print("\n".join(pool.map(row, range(int(sys.argv[1])))))
+        for draw_leg, count in zip([draw, draw_parting], sys.argv[1:]):
+            print("\n".join(pool.starmap(row, [(draw_leg, seed) for seed in range(int(count))])))

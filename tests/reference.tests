@@ -37,6 +37,6 @@ fn agrees(line: Str) -> Bool {
 
 test "lengths, headings and waypoints are the nearest whole numbers to the reference's" {
   lines = reference.utf8_lossy().lines()
-  expect lines.size >= 400
+  expect lines.size >= 500
   expect lines.filter(line => not agrees(line)) == []
 }

@@ -398,3 +398,103 @@
 6378137000 6356752314 207138 -198995 179299485529 19959527428547 89995222901144 90004777442672 4253319286 59766495103239
 2305843009213693952 2075258708292324557 -74859730682 74859719616 -174817163589 6855815774284775115106 270040029898880 270078836263938 -32451066531580 -78416912218875
 6378137000 6356752314 -3 46786786175 133351801474 13133882398396 34330236525008 124696496836227 31733131900794 24817745316793
+16933652354582478 16933652296383991 -89907383309 89907383308 179999999999 53198637743886299489 179907532898428 92467100574 -30092616699226 179907446400344
+1585844016175428 1585844016007493 -77886501365 77886501364 179999999996 4982075910659435167 154469669148561 25530330849213 -40757306380278 150478668148636
+303151784208832906 303151207271253197 -8832820895 8832820895 179999661499 952377627057951296166 90000000000000 90000000000000 -4403271272665 60294987581146
+2886505499565601 2854897670730946 -89998303431 89998303432 179999941152 9018643343709217574 35839077399845 144160898208289 -30410309049319 35838482900872
+1009801184962 1007618134979 -89999999559 89999999559 179999999997 3168955785033230 90000000000000 90000000000000 -30080616279573 89999999743561
+7983407940003 7982634292609 -37035080773 37035080773 179986075269 25078626064549046 89999999999636 90000000000364 -17527520524801 65250197880046
+382508867129 382492534056 -89693192366 89693192366 179999958842 1201661390375584 90000000000000 90000000000000 -30001114789424 89822840876000
+2042182771262 2042079696671 -52187499831 52187499831 179994429983 6415483623596362 89999999993548 90000000006452 -23267510628985 70505285237894
+539698047305 539698047296 -48218334515 48218334515 179999999998 1695511420549731 90000000000000 90000000000000 -21891160012732 68959016677129
+310269438721114412 310269438690220811 -83592980078 83592980078 179999999998 974740189270549726305 89999999999988 90000000000012 -29793606581214 86313704493553
+6642090825709381 6642090825635065 -6749122771 6749122771 179999999998 20866743742292896807 89999999997795 90000000002205 -3368703341868 60172223402175
+14320464672107711 14320464671767337 -62129493953 62129493952 179999999998 44989066609046389217 152973555802971 27026444196065 -53382749103143 138718604504357
+215175851077 215175846228 -89985874902 89985874902 179999999999 675994865356643 90000000000000 90000000000000 -29999999833396 89991844870396
+345798937945036081 345798888818363854 -39767138683 39767138683 179999980344 1086359280306602518531 90000000000000 90000000000000 -18652916327660 66069272644977
+19038558540609 19038558537545 -82063203701 82063203701 179999999996 59811395641211765 90000000000000 90000000000000 -29683631572146 85441968976935
+10141115101384 10141115101319 -29915487228 29915487228 179999999999 31859252701537677 90000000000000 90000000000000 -14439704063800 63415459688576
+179530818784 179530707725 -89999485441 89999485440 179999999999 564012526930586 179999485444621 514554379 -30000537581333 179999485441953
+448120648508249668 448120646033695291 -89769426579 89769426580 179999999996 1407812533380567994241 907606127208 179092393868856 -29769455643157 905509680553
+2025518045762432 2025517960990023 -89984788862 89984788861 179999999998 6363352479085271063 179969593869921 30406128080 -30015212695141 179969589207558
+419876689439038 419876688336323 -7203200599 7203200599 179999999531 1319081519518236822 90000000000000 90000000000000 -3594477690427 60196192603330
+58905647638339865 58886110786194089 -21065166356 21065166356 179944288363 185000135972092437535 90000000000000 90000000000000 -10353650959388 61665559874795
+16784340402577 16784332755744 -89974149176 89974149175 179999999963 52729548492176770 179059307012850 940692950757 -30025864320633 179059061822724
+1077687962601 1074231264973 -89999999901 89999999901 179999999999 3380228998735974 90000000000000 90000000000000 -30119726229253 89999999942233
+140553007631841 140553007630778 -42728936463 42728936462 179999999999 441560296211647109 156289461230695 23710538768899 -67179498007853 116117808830910
+4952963815346 4952963815251 -54599097384 54599097384 179999999998 15560194735587764 90000000000000 90000000000000 -24051607974938 71507201982269
+422870164416 422257950127 -89999996486 89999996486 179999999984 1327524312153580 90000000000000 90000000000000 -30053951124222 89999997961446
+5384848786016149 5384848785961637 -56715724546 56715724546 179999999999 16917001386728834273 90000000000000 90000000000000 -24707059118967 72419401793021
+136630221325 136630219971 -89967879799 89967879799 179999999999 429236497446109 89999999841407 90000000158593 -29999995170624 89981455235724
+184316699959128509 184316699948263434 -73576449820 73576449819 179999999997 579047990504620021910 154325638635008 25674361363361 -44449539274644 148291185210810
+309548722171157 309546342347222 -89999958597 89999958596 179999999999 972472253280509043 179999958596030 41402970 -30000327514335 179999958596013
+501919447556 485179310487 -82846467872 82846467871 179233425527 1550210245955629 90157879608230 89842117503377 -31010697055918 85579678513918
+48743743933 48714147465 -89999999476 89999999476 179999999999 153086501354731 90000000000000 90000000000000 -30022609073365 89999999696859
+2092903062796929328 2092903058845872759 -18097346334 18097346334 179999999677 6575048874944662437730 90000000000000 90000000000000 -8935135445211 61242512066652
+3832435079151753 3832431062417989 -89991192563 89991192564 179999999971 12039943580486260058 254280434763 179745719536366 -29991231633654 254257872484
+633888418548882 633210802673879 -49516400436 49516400436 179875019129 1989905790301645296 89999999999997 90000000000003 -22368409007940 69393199634736
+88893819272667 88780573355126 -89919381609 89919381608 179999677039 279090311297336370 99368494592734 80631501099559 -30060595147733 99322361058775
+58511242859 58475086493 -83725837508 83725837509 179987838652 183761021774107 89343436937842 90656562268474 -29752931902467 85732479031081
+284436783692701 284436707769998 -84533565915 84533565914 179999995423 893584389717711367 99497919918001 80502080019541 -30753107008922 96321453288347
+141815608585260970 141815608583749599 -58581093450 58581093449 179999999999 445526874090755389743 160742518303839 19257481695590 -58526348421036 146833965021538
+1731728699000143703 1731728698964796399 -35261042606 35261042607 179999999997 5440386158678485940371 40573803110983 139426196888411 14386823501867 35557709847309
+126244617340396823 126244617329086091 -79279112138 79279112138 179999999997 396609162373463598408 90000000000000 90000000000000 -29424255128829 83869846809098
+94659915909310 94545541293297 -44586144353 44586144354 179845036498 297112035058983327 89849581634459 90150417990555 -20463066979811 67488353026940
+1237807134719 1233953352881 -89999999898 89999999898 179999999999 3882634654181415 89999999999562 90000000000438 -30116202839761 89999999940063
+281453171535149 277449964257957 -38820284565 38820284565 177996923934 874075455776695028 90000000000000 90000000000000 -18385593455444 64934157310554
+12573827640493 12573827640075 -70474124968 70474124968 179999999998 39501844542147151 89999999761079 90000000238921 -28115163481216 79077925157238
+257326238077 257326238056 -57002270852 57002270852 179999999992 808414219075831 89999963976306 90000036023694 -24793290751013 72545349114620
+3190311010461 3190310777645 -12405016934 12405016935 179999987171 10022656918592229 86892711120124 93107288875824 -3529517899434 60042435627648
+53213799776866 53210846710961 -89999799252 89999799253 179999999965 167171443814773603 7025283459 179992974681546 -30001864540799 7025269245
+5599061449272515 5531227964577611 -89999999245 89999999245 179999999971 17483580073851072113 90000000000000 90000000000000 -30456018767901 89999999546421
+8191919168661483 8191919167920025 -47531904765 47531904766 179999999989 25735673077308018811 54331548441713 125668451556765 -1597525112934 44735638379554
+86797074448877 86797027190024 -48387847693 48387847693 179999934916 272680944469783433 89999999999653 90000000000347 -21951941306797 69022669303346
+51557741456645 51552504920032 -75171415229 75171415228 179995320800 161964657512260450 90679769878375 89320229803273 -29079947069211 82235610685103
+277284135564817 268997921571966 -89999999823 89999999822 179999999983 858147207186196445 179999996974000 3009000 -31143801405988 179999996974000
+17973985254041328 17576780537674147 -89999671587 89999671587 179999976814 55844755102517429878 90000000000000 90000000000000 -30839659808671 89999796243513
+5460496988955463 5429571718079924 -89997882555 89997882554 179999962165 17106114410508481918 147280781564578 32719201051093 -30213690775251 147280108281043
+2102837379427088839 2067884377847146635 -89999998941 89999998941 179999999944 6551469448636933347654 90000000000000 90000000000000 -30628308812794 89999999354433
+138424277805379 138324243739104 -89999547004 89999547004 179999998971 434715575287396489 90000000000000 90000000000000 -30026911903967 89999737835940
+211359353914388 211359353909181 -47427458613 47427458612 179999999997 664004993510649919 142022206665096 37977793334054 -56102343548566 107149714303431
+985321792430164 985321792423949 -28264136826 28264136825 179999999999 3095479704490126493 153804339215056 26195660784679 -67101868937823 79274482210817
+3579051735683 3579051735215 -87564977414 87564977414 179999999999 11243922638903052 89999999835141 90000000164859 -29970135030796 88594843838006
+4384865028523319 4384864153288524 -89996810580 89996810579 179999999998 13775458385699561040 179993621868119 6378129882 -30003196849935 179993621663117
+1006444732314603900 1006444283675945773 -89997857778 89997857778 179999999997 3161838672563787633139 90000000000000 90000000000000 -30000016565927 89998763185725
+140404102565045 140247887429421 -81295104764 81295104764 179969665350 440841517835161820 90000000000000 90000000000000 -29659558304714 84988000592208
+203365788311 203336966096 -89999984280 89999984279 179999999993 638847193518449 179999889953211 110039789 -30005290715962 179999889953194
+425059483978394237 425058399234241145 -89991518345 89991518345 179999999932 1335362048293566771762 90000000000000 90000000000000 -30000094609020 89995103072821
+14552799052016220 14552799041712679 -40436017571 40436017570 179999999903 45718966565365380828 107077208327691 72922791669535 -31189336899273 75401366373866
+109902877210009 109901455727267 -38958827685 38958827685 179998189653 345266488663700622 90000000000000 90000000000000 -18323551816490 65821707629487
+112394423938418403 112394417625060538 -89892331584 89892331583 179999999981 353097486630429916367 178025564844889 1974435136765 -30107606528033 178023417313546
+9142909609774 9142909125457 -63314985969 63314985968 179999995718 28723296748297099 95800098946302 84199901034111 -29081149239000 80360033497071
+80533862421454 80533862421003 -7233759826 7233759826 179999999999 253004590547045378 90000000000000 90000000000000 -3609666206406 60197862060391
+263003249850968 262976621088635 -89999984282 89999984282 179999999995 826207249769392891 89999999999979 90000000000021 -30003768301281 89999990922142
+4302026904682 4302026904401 -70109986777 70109986777 179999999996 13515216118802125 89999991865476 90000008134524 -28045571004202 78887226490331
+1040143066333506155 1040126510484489693 -89999960004 89999960005 179999999998 3267679810042469688766 79989888 179999920008112 -30000552354257 79989856
+60257948629736618 60257948579000243 -14086700199 14086700199 179999999853 189305928580899796317 89999999999988 90000000000012 -6989932296162 60751675096185
+36745441681983 36745441662065 -85296884170 85296884170 179999999992 115439209609532510 89999999995816 90000000004184 -29888680585951 87289726378441
+951176562351617 951173472788807 -79245776421 79245776420 179999890903 2988204278501705455 92643322215600 87356677670358 -29912224856625 86424188472079
+436868698868 436121161393 -61721070785 61721070784 179853933893 1371025332496465 90175774325931 89824225068627 -26247276246780 74768354253255
+924582573311 924582573298 -37791912765 37791912765 179999999998 2904661819917812 90000000000000 90000000000000 -17842276212822 65475339610628
+535590300075 529894498477 -89999999614 89999999614 179999999987 1673671564845521 89999999998637 90000000001363 -30399734547219 89999999767856
+993141110920526442 993141110886646847 -60753756205 60753756204 179999999997 3120044817968106986784 146611243846597 33388756152226 -52142661869627 129051021647488
+9207391214951649 9207382193781100 -89998375598 89998375597 179999999995 28925858429038775599 179991879136236 8120858765 -30001660867960 179991879003303
+178273643404 178273100285 -89997805879 89997805879 179999999979 560062315317686 90000000000000 90000000000000 -30000113352395 89998733210862
+552876341995055067 552868213406275733 -40824094301 40824094301 179997997387 1736892174446522885099 90000000000000 90000000000000 -19079013106022 66398972743774
+223531088158770407 223319476168845057 -89999999664 89999999664 179999999999 701911264425070208295 90000000000000 90000000000000 -30035261627159 89999999805401
+11234687897672654 11234687876072763 -41796607967 41796607967 179999999742 35294812911916011897 90000000000000 90000000000000 -19465802025576 66711817454688
+109796898294870 109796898292351 -43409708288 43409708289 179999999997 344937129062861930 38966908605034 141033091394201 8369136789411 33400002825882
+1034210573005 1034187681163 -89587724579 89587724580 179999971331 3249032378230870 77829211473297 102170787882342 -29913083920523 77597029177705
+276061488107420408 275853968915724381 -89999987727 89999987727 179999999971 866946803234348190832 90000000000000 90000000000000 -30027994522052 89999992896518
+446677267728379603 446677265591133651 -43763618974 43763618974 179999999378 1403278017712849661348 89999999999999 90000000000001 -20233225669274 67365712371721
+868396923995201 868396923989024 -38644946852 38644946852 179999999999 2728149396807675892 89999999985619 90000000014381 -18194651729123 65728036638508
+378065832503737 378062041552194 -89985334123 89985334122 179999999538 1187722887155114726 173959813384111 6040186202503 -30014957938024 173958922042044
+4430067474012581 4430067469979306 -77668129232 77668129231 179999999965 13917467424605664458 125597627885440 54402372108170 -36593009046785 118709700476224
+419433642024424026 419130891221919121 -89997501385 89997501385 179999994331 1317214131526316330551 90000000000000 90000000000000 -30026880043599 89998553971338
+1594771640233 1594771639910 -9077913742 9077913743 179999999964 5010122868099426 68317876796553 111682123203045 13713243912109 55931186718107
+244334712109 244215652800 -89999999347 89999999346 179999999999 767413130043124 179999999346000 653000 -30018142902995 179999999346000
+65870115597 65261555026 -76279312726 76279312726 179602959094 205927642576897 90000000000000 90000000000000 -29375173508540 81968528247111
+2173366598207 2162524807326 -88475299556 88475299556 179976018338 6810800776122435 90000000000000 90000000000000 -30174583013050 89105282208245
+450486948737 448160724052 -89772058695 89772058696 179996287830 1411594769829279 87058323744642 92941671363841 -30181001738511 86924676513777
+7638570974401031 7638570807633121 -89635504064 89635504064 179999999975 23997278195133486354 89999999999986 90000000000014 -29999331437879 89789560523718
+1291635514441 1291635514405 -53274680169 53274680169 179999999997 4057792643206750 90000000000000 90000000000000 -23625431525934 70953095408687
