@@ -24,4 +24,4 @@
 - Two kinds of leg have a waypoint at a pole that may get another longitude on the way back: one between equal latitudes that are exactly 180° apart, and one from a pole to itself.
 - The number of parts has no limit but memory, at 16 bytes a waypoint.
 - An answer that's all but halfway between two whole numbers may round either way, but the same way on every machine and in both directions.
-- Just where one shortest path parts into two, a wide fan of headings all arrive within 2^-80 radians of the destination. On a globe that's almost a sphere, with radii tuned to put a leg exactly there, the heading given may be hundreds of nanodegrees from the true one. The length is still right.
+- Just where one shortest path parts into two, a heading or a waypoint may be a further tenth of a nanodegree off, beyond its rounding.

@@ -54,7 +54,7 @@ What's said of answers is about calls that don't fail with `Unsettled`. No proof
 An iteration that hasn't settled is never returned. There's a search for the path, and one more for each waypoint. Each works out how far its answer misses, and fails unless that's within 2^-51 radians, or 3 nanometers on Earth. It's proved that no length or waypoint is returned without those checks, and that a waypoint's check is of the length along the path to that very place, before rounding. That the series measure lengths and longitudes correctly is only tested.
 
 ## What's only tested
-- **The answers are right.** The lengths, headings and waypoints of 400 legs, most of them hard, are the nearest whole numbers to a 320-bit reference's, apart from near ties and longitudes right beside a pole. A simulated ship that sails at the start heading passes each waypoint on time, and no random detour is shorter.
+- **The answers are right.** The lengths, headings and waypoints of 500 legs, most of them hard, are the nearest whole numbers to a 320-bit reference's, apart from near ties and longitudes right beside a pole. A simulated ship that sails at the start heading passes each waypoint on time, and no random detour is shorter.
 - **Every search settles,** on 100,000 hard legs over globes of all sizes and shapes (test/sweep.stet).
 - **Every machine gives the same digits.** tests/digits.tests pins those of 5,000 legs, cut into 1 to 1,001 parts, on ten globes from the smallest to the largest and from a sphere to the flattest. It has passed on x86-64, as JavaScript and as Wasm.
 - **Straight across a pole,** the way back has the opposite headings, and the halfway point is the pole.

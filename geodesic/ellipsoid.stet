@@ -172,9 +172,14 @@ fn Station.share(self, sum: Fixed) -> Fixed {
   mul(sum, mul(@height, @climb))
 }
 
-pub type Ellipsoid { axis_ratio: Fixed, length_series: Series, lag_series: Series }
-  where one / 9 * 8 <= axis_ratio <= one
-  claim @length_series.terms[0] >= one / 2, @lag_series.terms[0] <= one / 9
+pub type Ellipsoid {
+  axis_ratio: Fixed,
+  length_series: Series,
+  lag_series: Series,
+  fine_lag_series: Series,
+} where one / 9 * 8 <= axis_ratio <= one
+  claim @length_series.terms[0] >= one / 2
+  claim @lag_series.terms[0] <= one / 9, @fine_lag_series.terms[0] <= one / 9
 
 // The polar radius may be up to a tenth shorter than the equatorial one.
 pub fn is_slightly_flattened(equatorial: Int, polar: Int) -> Bool {
@@ -192,7 +197,12 @@ pub fn Ellipsoid.new(equatorial: Int, polar: Int) -> Ellipsoid {
   length_terms = binomial_terms(axis_ratio, bulge)
   proof binomial_terms_shrink(length_terms)
   lag_terms = lag_terms_of(length_terms)
-  Ellipsoid { axis_ratio, length_series: trimmed(length_terms), lag_series: trimmed(lag_terms) }
+  Ellipsoid {
+    axis_ratio,
+    length_series: trimmed(length_terms),
+    lag_series: trimmed(lag_terms),
+    fine_lag_series: finely_trimmed(lag_terms),
+  }
 }
 
 // This is a^2/b^2 - 1, which is 19/81 on the flattest globe.
@@ -266,6 +276,16 @@ fn trimmed(terms: Terms) -> Series {
   Series { terms, small_terms, wide_size, size }
 }
 
+// Keeps all the bits of each term, down to terms that are 2^-84 of the first.
+fn finely_trimmed(terms: Terms) -> Series {
+  proved require shrinks(terms)
+  claim result.terms == terms
+
+  var size = 1
+  while size < max_terms and terms[size].abs() > terms[0] >> 84 { size += 1 }
+  Series { terms, small_terms: [0; max_terms], wide_size: size, size }
+}
+
 // Returns the length of the path that matches an arc, in equatorial radii.
 pub fn Ellipsoid.length(self, arc: Arc) -> Fixed {
   claim -one / 4 <= result <= one / 8 * 29
@@ -278,6 +298,14 @@ pub fn Ellipsoid.lag(self, arc: Arc) -> Fixed {
   claim within(result, one / 16 * 13)
 
   mul(arc.clairaut, @lag_series.integral(arc))
+}
+
+// The same, but slower. Where `lag` is right to about 2^-80 radians, this is right to 2^-80 of
+// itself, for a lag of a nanodegree or more.
+pub fn Ellipsoid.fine_lag(self, arc: Arc) -> Fixed {
+  claim within(result, one / 16 * 13)
+
+  mul(arc.clairaut, @fine_lag_series.integral(arc))
 }
 
 // Returns about 1 / w, from the square of the cosine of a latitude on the sphere. That's how much

@@ -55,6 +55,19 @@ test "a quarter meridian of the flattest globe is right to 80 bits" {
   expect (length - expected).abs() < one >> 80
 }
 
+// The half circle leaves the equator at a heading of 60 degrees, and its lags are from mpmath.
+test "a half circle's fine lag is right to 80 bits, however small it is" {
+  (equatorial, polar, expected) = each(
+    (10, 9, i128(0x114b4808b74aba5c6f08fd671b7d925)),
+    (6_378_137_000, 6_356_752_314, i128(0x956c5ae5dfc98406745362a443b5e)),
+    (6_371_000_000, 6_370_999_999, i128(0x756291aac4a73bf622472b0)),
+    (180_000_000_000, 179_999_999_999, i128(0x4279f89bc4e620118df02b)),
+  )
+
+  arc = arc_of(trig.radians(60 * trig.degree), 0, trig.half_turn)
+  expect (Ellipsoid(equatorial, polar).fine_lag(arc) - expected).abs() < expected >> 80
+}
+
 test "the flattest globe's series fit, and a sphere's have one term" {
   expect Ellipsoid(10, 9).length_series.size == 35
   expect Ellipsoid(6_378_137_000, 6_356_752_314).length_series.size == 11

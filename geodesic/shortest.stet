@@ -193,8 +193,10 @@ fn try_half_turn(shape: Ellipsoid, ends: Ends, departure: Vector) -> Attempt {
     clairaut: clairaut(ends.south, departure),
   }
 
-  // Near the poles the whole lag is tiny, so the tolerance has to shrink with it to pin the
-  // heading.
+  // Only the lag pins the heading, and near due east an error of e in it turns the heading by up to
+  // sqrt(2e / lag). The lag is tiny near the poles and on a near-sphere, so it has to be right in
+  // proportion to its size.
+  needed_lag = trig.half_turn - ends.gap
   Trial {
     found: Path {
       arc,
@@ -202,8 +204,8 @@ fn try_half_turn(shape: Ellipsoid, ends: Ends, departure: Vector) -> Attempt {
       departure,
       arrival: Vector { x: -departure.x, y: departure.y },
     },
-    miss: trig.half_turn - shape.lag(arc) - ends.gap,
-    tolerance: mul(tolerance(0), ends.south.x),
+    miss: needed_lag - shape.fine_lag(arc),
+    tolerance: needed_lag >> 80,
   }
 }
 
