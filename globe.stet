@@ -116,6 +116,8 @@ pub fn Globe.distance_mm(self, from: Point, to: Point) -> Int fails Unsettled {
   claim never allocates
   claim terminates
   claim if is_same_place(from, to) { succeeds and result == 0 }
+  claim succeeds == @finds_path(from, to)
+  claim if succeeds { @is_length(result, from, to) }
 
   layout = lay_out(from, to) else return 0
   @length_mm(@solve(layout.span))
@@ -125,7 +127,12 @@ pub fn Globe.distance_mm(self, from: Point, to: Point) -> Int fails Unsettled {
 pub fn Globe.leg(self, from: Point, to: Point) -> Leg fails Unsettled {
   claim never allocates
   claim terminates
-  claim if is_same_place(from, to) { succeeds and result.length_mm == 0 }
+  claim if is_same_place(from, to) {
+    succeeds and result == Leg { length_mm: 0, start_heading: 0, final_heading: 0 }
+  }
+
+  claim succeeds == @finds_path(from, to)
+  claim if succeeds { @is_length(result.length_mm, from, to) }
 
   layout = lay_out(from, to) else return Leg { length_mm: 0, start_heading: 0, final_heading: 0 }
   attempt = @solve(layout.span)
@@ -137,6 +144,20 @@ pub fn Globe.leg(self, from: Point, to: Point) -> Leg fails Unsettled {
     start_heading: if layout.is_reversed { at_north } else { at_south },
     final_heading: if layout.is_reversed { at_south } else { at_north },
   }
+}
+
+// Says that the search for a leg's path settles, or that none is needed.
+spec fn Globe.finds_path(self, from: Point, to: Point) -> Bool {
+  layout = lay_out(from, to) else return true
+  shortest.find(@shape, layout.span) is not none
+}
+
+// Says that a length is that of a path whose search has settled.
+spec fn Globe.is_length(self, length_mm: Int, from: Point, to: Point) -> Bool {
+  layout = lay_out(from, to) else return length_mm == 0
+  shortest.find(@shape, layout.span) is some(attempt)
+    and shortest.has_arrived(attempt)
+    and length_mm == @length_mm(attempt)
 }
 
 pub type Parts = Int where it >= 1
@@ -157,6 +178,8 @@ pub fn Globe.waypoints(self, from: Point, to: Point, parts: Parts) -> List<Point
   claim if succeeds {
     every i in 1..parts { @is_waypoint(result[i], from, to, parts, i) }
   }
+
+  claim if fails { not @finds_waypoints(from, to, parts) }
 
   var points: List<Point> = [from]
   if lay_out(from, to) is some(layout) {
@@ -201,6 +224,15 @@ spec fn Globe.is_waypoint(
 
   Track(@shape, attempt, parts).place(@shape, steps) is some(place)
     and point == layout.point(start, place)
+}
+
+// Says that the search for a leg's path settles, and so does each search along it.
+spec fn Globe.finds_waypoints(self, from: Point, to: Point, parts: Parts) -> Bool {
+  layout = lay_out(from, to) else return true
+  attempt = shortest.find(@shape, layout.span) else return false
+  every steps in 1..parts {
+    Track(@shape, attempt, parts).place(@shape, steps) is not none
+  }
 }
 
 // Returns the longitude that's this far east of a point, from -180 degrees up to 180.
