@@ -131,6 +131,11 @@ test "waypoints pass over a pole" {
   expect points[2].latitude == side * 90 * degree
 }
 
+// On this leg the arithmetic lands on the axis itself, where a place has no direction to measure.
+test "halfway between opposite points on the equator is the north pole" {
+  expect earth.waypoints(at(0, 10), at(0, -170), 2)[1] == at(90, 10)
+}
+
 test "waypoints from pole to pole follow the south pole's meridian" {
   expect earth.waypoints(at(-90, 20), at(90, 50), 2)[1] == at(0, 20)
   expect earth.waypoints(at(90, 50), at(-90, 20), 2)[1] == at(0, 20)
