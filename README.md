@@ -28,9 +28,9 @@ fn main() {
 | `Point(latitude, longitude)` | Makes a point. It fails if the latitude is past a pole. Any Int is a longitude, and `degree` is 10^9. | |
 | `earth.distance_mm(from, to)` | Returns the length of the shortest path. | 1.1 µs |
 | `earth.leg(from, to)` | Returns that length, and the headings as you leave and as you arrive, clockwise from north. | 1.3 µs, or 3 µs between nearly opposite points |
-| `earth.waypoints(from, to, parts)` | Cuts the path into equal parts, and returns `parts + 1` points, including both ends. | 0.7 µs a point |
+| `earth.waypoints(from, to, parts)` | Cuts the path into equal parts, and returns `parts + 1` points, including both ends. `parts` is a `Parts`, which is 1 or more, so check a number from outside with `globe.Parts.of(n)`, or your own code will panic. | 0.7 µs a point |
 
-Answers are rounded to the nearest millimeter or nanodegree. The last three calls fail with `Unsettled` if a search doesn't settle, though no input is known to cause that. NOTES.md says what happens at the poles, and when two paths are equally short.
+Answers are rounded to the nearest millimeter or nanodegree, apart from near ties and a waypoint's longitude right beside a pole. The last three calls fail with `Unsettled` if a search doesn't settle, though no input is known to cause that. NOTES.md says what happens at the poles, and when two paths are equally short.
 
 demo/main.stet plans a passage between two points that you give in degrees. bench/main.stet measured the times above.
 
@@ -41,20 +41,20 @@ demo/main.stet plans a passage between two points that you give in degrees. benc
 - **No call panics,** on any globe and between any points, unless memory runs out. So nothing overflows, and every latitude and heading that's returned is in range.
 - `Globe` and `Point` accept just the numbers that the table above says.
 - A leg has exactly the same length in both directions, and `leg` and `distance_mm` agree on it.
-- The way back has the opposite headings. That leaves out identical points, whose headings are 0, and a leg straight across a pole, between equal latitudes that are 180° apart.
+- The way back has the opposite headings. That leaves out identical points, and a leg straight across a pole, between equal latitudes that are 180° apart.
 - The way back has the same waypoints, to the last digit. Only a longitude may differ, and only halfway along a leg straight across a pole, or on a leg from a pole to itself.
 - Shifting both longitudes equally changes neither the length nor the headings, and shifts the waypoints by as much.
-- Identical points are zero apart. That includes a pole with two longitudes, and longitudes that are whole turns apart.
+- Identical points are zero apart, and their headings are 0. That includes a pole with two longitudes, and longitudes that are whole turns apart.
 - `waypoints` returns `parts + 1` points, from `from` to `to`. Those between the ends have longitudes from -180° up to, but not including, 180°.
-- `distance_mm`, `leg` and `waypoints` always end, and the first two never allocate.
+- `distance_mm`, `leg` and `waypoints` always end, and only fail if one of their searches doesn't settle. The first two never allocate.
 
 What's said of answers is about calls that don't fail with `Unsettled`. No proof says that an answer is right.
 
 ## What's checked on every call
-An iteration that hasn't settled is never returned. There's a search for the path, and one more for each waypoint. Each works out how far its answer misses, and fails unless that's within 2^-51 radians, or 3 nanometers on Earth. It's proved that no length or waypoint is returned without those checks, and that a waypoint's check is of the length along the path to that very place, before rounding. That the series measure lengths and longitudes correctly is only tested.
+An iteration that hasn't settled is never returned. There's a search for the path, and one more for each waypoint. Each works out how far its answer misses, and fails unless that's within 2^-51 radians, or 3 nanometers on Earth. It's proved that no length or waypoint is returned without those checks, and that a waypoint's check is of the length along the path to that very place, before rounding. That the path's search works out its miss correctly, and that the series measure lengths and longitudes correctly, is only tested.
 
 ## What's only tested
-- **The answers are right.** The lengths, headings and waypoints of 500 legs, most of them hard, are the nearest whole numbers to a 320-bit reference's, apart from near ties and longitudes right beside a pole. A simulated ship that sails at the start heading passes each waypoint on time, and no random detour is shorter.
+- **The answers are right.** The lengths, headings and waypoints of 500 legs, most of them hard, are the nearest whole numbers to a 320-bit reference's, apart from near ties and longitudes right beside a pole. A simulated ship that sails at the start heading passes each waypoint on time, and no random detour is shorter. Just past where the equator stops being the shortest path, headings match a closed formula.
 - **Every search settles,** on 100,000 hard legs over globes of all sizes and shapes (test/sweep.stet).
 - **Every machine gives the same digits.** tests/digits.tests pins those of 5,000 legs, cut into 1 to 1,001 parts, on ten globes from the smallest to the largest and from a sphere to the flattest. It has passed on x86-64, as JavaScript and as Wasm.
 - **Straight across a pole,** the way back has the opposite headings, and the halfway point is the pole.

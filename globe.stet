@@ -164,7 +164,8 @@ pub type Parts = Int where it >= 1
 
 // Cuts the shortest path into parts of equal length, and returns the parts + 1 points at their
 // ends. The first is `from` and the last is `to`, just as they were given. The others are rounded
-// to the nearest nanodegree, and their longitudes are from -180 degrees up to 180.
+// to the nearest nanodegree, and their longitudes are from -180 degrees up to 180. Right beside a
+// pole, where a nanodegree of longitude is next to no distance, a longitude may be further off.
 pub fn Globe.waypoints(self, from: Point, to: Point, parts: Parts) -> List<Point> fails Unsettled {
   claim terminates
   claim if succeeds {
