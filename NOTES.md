@@ -1,9 +1,7 @@
 # Notes
 
 ## Open questions about the spec
-- **How flat is "slightly flattened"?** The spec gives no figure. The polar radius may be up to a tenth shorter than the equatorial one, which takes in every planet (Saturn is the flattest). A sphere is accepted. A globe that's longer from pole to pole than it is wide is refused.
-- **What do the integers count?** The spec names only millimeters. Angles are in nanodegrees, which are about a ninth of a millimeter on Earth, so that a waypoint is as fine as a length.
-- **Does a waypoint beside a pole need the nearest longitude?** Today it's only right on the ground, to within a few nanometers on Earth beyond its rounding. Meridians crowd together there, so its longitude may be a nanodegree off at 100 m from the pole, and 100,000 off at half a millimeter. Tighter searches near the poles would mend that, but would change digits that users may have already agreed on.
+None.
 
 ## Rules that must always hold
 1. A leg has exactly the same length in both directions.
@@ -15,6 +13,10 @@
 7. Waypoints lie on the leg and are evenly spaced, from its start to its end.
 8. The way back has the opposite headings and the same waypoints, to the last digit, apart from the cases under Other rules.
 9. No call panics, on any arguments that its types allow, unless memory runs out.
+10. No waypoint or turning point of a passage is beyond its limit, and no passage is shorter than its leg.
+11. A passage whose leg's reach, as reported, is within the limit is that leg, to the last digit.
+12. A passage's three stretches add up to its length exactly, and none is negative.
+13. Rules 1 to 9 hold for a reach and a passage too, and the way back has the same turning points and stretches in reverse. But a passage keeps to its three stretches even where a way around the other pole is shorter.
 
 ## Other rules
 - Between identical points, both headings are 0, and the waypoints between the ends repeat that place.
@@ -23,6 +25,10 @@
 - From pole to pole, the path follows the meridian that the south pole was given with.
 - The first and last waypoints are the points as they were given. The others have longitudes from -180° up to 180°.
 - Two kinds of leg have a waypoint at a pole that may get another longitude on the way back: one between equal latitudes that are exactly 180° apart, and one from a pole to itself. For ends that are 180° apart, rule 2 forces that, since the way back is the same leg shifted by 180°.
+- A passage with stretches goes east or west, whichever crosses less longitude. Ends that are exactly 180° apart are joined eastward from the southern one. If their latitudes are equal too, it's eastward from the start, so the way back goes around the other side, with other headings and points.
+- An end that's on the limit has a stretch of zero, and waypoints on the run have exactly the limit's latitude.
+- The first and last stretches are rounded to the nearest millimeter, and the run takes the rest. If that would make the run negative, the other two are rounded down.
+- Beside a pole, a waypoint or a turning point is only right on the ground, to within a few nanometers on Earth beyond its rounding. Its longitude may be a nanodegree off at 100 m from the pole, and 100,000 off at half a millimeter.
 - The number of parts has no limit but memory, at 16 bytes a waypoint.
-- An answer that's all but halfway between two whole numbers may round either way, but the same way on every machine and in both directions.
-- Just where one shortest path parts into two, a heading or a waypoint may be a further tenth of a nanodegree off, beyond its rounding.
+- An answer that's all but halfway between two whole numbers may round either way, but the same way on every machine and in both directions. A reach then rounds outward, so that it takes in every waypoint, and a passage's length rounds up if its leg's did.
+- Just where one shortest path parts into two, a heading, a waypoint or a reach may be a further tenth of a nanodegree off, beyond its rounding.
