@@ -3,7 +3,7 @@
 
 pub module
 
-part proofs/globe
+part passage, proofs/globe
 
 must not panic
 

@@ -227,3 +227,22 @@ pub fn heading(course: Vector) -> Int {
   polar = course.polar() else never
   trig.to_nanodegrees(trig.angle_of(polar.direction))
 }
+
+// Returns the latitude at which a path turns from north to south or from south to north, to the
+// nearest nanodegree. Returns none if it doesn't turn between its ends.
+pub fn vertex_latitude(shape: Ellipsoid, path: Path) -> Int? {
+  claim if result is some(latitude) { within(latitude, 90 * degree) }
+
+  start = path.arc.start
+  if start.climb.sign() * path.arc.end.climb.sign() >= 0 { return none }
+  peak = Vector { x: start.height, y: start.climb }.polar() else never
+
+  // A waypoint at the vertex is worked out another way, and mustn't round to a higher latitude. So
+  // this leans toward the pole by more than either's error, which only matters in a near tie.
+  vertex = Vector {
+    x: max(path.arc.clairaut.abs() - trig.rounding, 0),
+    y: peak.length + trig.rounding,
+  }
+
+  shape.latitude(vertex) * Int(start.climb.sign())
+}
