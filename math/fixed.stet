@@ -76,6 +76,13 @@ pub fn round_product(x: Fixed, n: Int) -> Int {
   Int((product + (1 << (half_bits - 1))) >> half_bits)
 }
 
+// Returns x * n, rounded down to a whole number.
+pub fn floor_product(x: Fixed, n: Int) -> Int {
+  require -one * 31 / 8 <= x <= one * 31 / 8, 0 <= n <= 1 << half_bits
+
+  Int(mul(x, i128(n) << half_bits) >> half_bits)
+}
+
 // Returns the number of bits in the magnitude of x.
 inline fn bit_width(x: i128) -> Int {
   require x > i128.min_value()
@@ -180,6 +187,19 @@ pub fn Vector.polar(self) -> Polar? {
   proof direction_is_unit(x, y, square, inverse, direction.x, direction.y)
   proof length_scales_back(@x, @y, 1 << scale, x, y, root, length)
   Polar { length, direction }
+}
+
+// Returns the square root of a number from 0 to about 1.
+pub fn sqrt(x: Fixed) -> Fixed {
+  require 0 <= x <= about_one
+  claim 0 <= result <= about_one
+
+  if x == 0 { return 0 }
+
+  // Scaling by an even power of two brings x to at least 1/4, and is easy to undo.
+  scale = max(fraction_bits - bit_width(x), 0) / 2
+  square = x << (2 * scale)
+  mul(square, inverse_sqrt(square)) >> scale
 }
 
 // Entry i is 2^11 / sqrt((i + 1/2) / 256).

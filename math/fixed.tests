@@ -38,6 +38,10 @@ expect round_product(-2 * one / 3, 10) == -7
 expect round_product(-1, 1 << 61) == 0
 expect round_product(3 * one, 1 << 61) == 3 << 61
 
+expect floor_product(2 * one / 3, 10) == 6
+expect floor_product(one / 2, 10) == 5
+expect floor_product(3 * one, 1 << 61) == 3 << 61
+
 test "a rough quotient has 58 good bits" (seed: u64) {
   var rng = random.new(seed)
   x = draw(edit rng, 124)
@@ -91,6 +95,26 @@ test "the shortest and longest vectors have directions" {
   }
 
   expect Vector { x: 0, y: 0 }.polar() is none
+}
+
+fn expect_root(x: Fixed) {
+  expected = exact(x).magnitude.shl(fraction_bits).sqrt().to_integer()
+  expect is_within(exact(sqrt(x)), expected, 64)
+}
+
+test "a square root is right to 64 units" (seed: u64) {
+  var rng = random.new(seed)
+  expect_root(draw(edit rng, fraction_bits).abs())
+}
+
+test "a square root is right on both sides of each power of two" {
+  for bits in 0..=fraction_bits {
+    expect_root(i128(1) << bits)
+    expect_root((i128(1) << bits) - 1)
+  }
+
+  expect_root(about_one)
+  expect sqrt(0) == 0
 }
 
 test "each seed of the square root is good enough at both ends of its range" {
