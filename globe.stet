@@ -7,6 +7,7 @@ part passage, proofs/globe
 
 must not panic
 
+import ./geodesic/detour { Detour }
 import ./geodesic/ellipsoid { Ellipsoid }
 import ./geodesic/shortest { Attempt, Span }
 import ./geodesic/track { Place, Track }
@@ -104,7 +105,8 @@ pub const earth: Globe = Globe(6_378_137_000, 6_356_752_314) catch _ { panic("Ea
 // arrive. Between identical points, all three numbers are 0.
 pub data Leg { length_mm: Int, start_heading: Heading, final_heading: Heading }
 
-// The search for a path didn't settle, so there's no answer. No input is known to cause this.
+// The search for a path didn't settle, or a passage failed its checks, so there's no answer. No
+// input is known to cause this.
 pub data Unsettled {}
 
 Unsettled is Shown {

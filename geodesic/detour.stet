@@ -1,0 +1,76 @@
+// A way between a span's ends that keeps to a limiting latitude. It has three stretches: a path
+// that joins the limit heading due east, a run along the limit, and a path that leaves it likewise.
+
+must not panic
+
+import ../math/fixed { Fixed, mul, one }
+import ../math/trig { degree }
+import ./ellipsoid { Ellipsoid }
+import ./shortest { Path, Span }
+import ./track { Place }
+
+// An angle in radians, or a length in equatorial radii. Neither a detour nor any part of one is
+// more than half the way around, and this has a little room for rounding.
+pub type Extent = Fixed where 0 <= it <= one / 20 * 63
+
+// A path that leads east from one of the span's latitudes to the limit, and how much longitude it
+// crosses. The last stretch is the mirror image of one.
+pub data Approach { path: Path, length: Extent, gap: Extent }
+
+pub type Detour {
+  span: Span,
+  limit: Int,
+  pub readonly first: Approach,
+  pub readonly last: Approach,
+  run_gap: Extent,
+  pub readonly length: Extent,
+} where -90 * degree <= limit <= 90 * degree and first.length + last.length <= length
+
+// Returns none if three stretches don't fit between the span's ends. They always should, when the
+// ends are within the limit and the shortest path isn't.
+pub fn find(shape: Ellipsoid, span: Span, limit: Int) -> Detour? {
+  require -90 * degree <= limit <= 90 * degree
+
+  first = try approach(shape, span.south, limit)
+  last = try approach(shape, span.north, limit)
+
+  // The run may be nothing at all, as between opposite points on a sphere, so rounding may leave a
+  // little less than no room for it.
+  room = trig.radians(span.gap) - first.gap - last.gap
+  if room < -(one >> 50) { return none }
+  run_gap = max(room, 0)
+  run_length = mul(first.path.arc.clairaut.abs(), run_gap)
+
+  length = try Extent.of(first.length + run_length + last.length)
+  Detour { span, limit, first, last, run_gap, length }
+}
+
+fn approach(shape: Ellipsoid, latitude: Int, limit: Int) -> Approach? {
+  require -90 * degree <= latitude <= 90 * degree, -90 * degree <= limit <= 90 * degree
+
+  tangent = try shortest.tangent(shape, latitude, limit)
+  Approach {
+    path: tangent.path,
+    length: try Extent.of(shape.length(tangent.path.arc)),
+    gap: try Extent.of(tangent.sphere_gap - shape.lag(tangent.path.arc)),
+  }
+}
+
+// The headings at the span's two ends, in nanodegrees.
+pub fn Detour.departure(self) -> Int { shortest.heading(@first.path.departure) }
+
+pub fn Detour.arrival(self) -> Int {
+  mirrored = @last.path.departure
+  shortest.heading(fixed.Vector { ..mirrored, x: -mirrored.x })
+}
+
+// Where the run starts and ends.
+pub fn Detour.joins(self) -> Place { @on_run(0) }
+
+pub fn Detour.leaves(self) -> Place { @on_run(@run_gap) }
+
+fn Detour.on_run(self, eastward: Fixed) -> Place {
+  require 0 <= eastward <= @run_gap
+
+  Place { latitude: @limit, eastward: trig.to_nanodegrees(@first.gap + eastward) }
+}
