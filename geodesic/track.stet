@@ -1,4 +1,4 @@
-// Finds evenly spaced places along a shortest path.
+// Finds places along a shortest path, such as evenly spaced ones.
 
 must not panic
 
@@ -38,40 +38,46 @@ pub fn Track.new(shape: Ellipsoid, attempt: Attempt, parts: Int) -> Track {
   }
 }
 
-// A portion's search has settled if the portion, measured afresh, is within 2^-52 radii of its
-// share of the path.
-spec fn Track.has_settled(self, shape: Ellipsoid, portion: Portion, steps: Int) -> Bool {
-  -(one >> 52) <= shape.length(portion.arc) - @part_length * steps <= one >> 52
-}
-
 // Returns the place that's a number of parts along, or none if the search for it doesn't settle.
 pub fn Track.place(self, shape: Ellipsoid, steps: Int) -> Place? {
   require 0 <= steps <= @parts
-  claim if result is some(place) {
-    @find_portion(shape, steps) is some(portion)
-      and @has_settled(shape, portion, steps)
-      and place == @end_of(shape, portion)
-  }
-
-  @end_of(shape, try @find_portion(shape, steps))
-}
-
-fn Track.find_portion(self, shape: Ellipsoid, steps: Int) -> Portion? {
-  require 0 <= steps <= @parts
-  claim if result is some(portion) { @has_settled(shape, portion, steps) and @reaches(portion) }
+  claim if result is some(place) { is_along(place, shape, @path, @part_length * steps) }
 
   proof fewer_is_nearer_zero(@part_length, steps, @parts)
   proof fewer_is_nearer_zero(@mean_part_sweep, steps, @parts)
-  length = @part_length * steps
-  mean_sweep = @mean_part_sweep * steps
-  height = @portion(mean_sweep).arc.end.height
-  guess = Guess { at: mean_sweep, inverse_slope: shape.rough_stretch(one - mul(height, height)) }
-  trial = try search.solve(guess, 0, @path.arc.sweep, sweep => {
-    portion = @portion(sweep)
+  place_along(shape, @path, @part_length * steps, @mean_part_sweep * steps)
+}
+
+// A portion's search has settled if the portion, measured afresh, is within 2^-52 radii of the
+// length that was asked for.
+spec fn has_settled(shape: Ellipsoid, portion: Portion, length: Int) -> Bool {
+  -(one >> 52) <= shape.length(portion.arc) - length <= one >> 52
+}
+
+// Says that a place is at the end of a portion of the path, whose search has settled on a length.
+pub spec fn is_along(place: Place, shape: Ellipsoid, path: Path, length: Int) -> Bool {
+  any sweep: Angle {
+    has_settled(shape, portion_of(path, sweep), length)
+      and place == end_of(shape, path, portion_of(path, sweep))
+  }
+}
+
+// In equatorial radii.
+pub type Length = Fixed where -one / 3 <= it <= one / 3 * 11
+
+// Returns the place that's a length along a path, or none if the search for it doesn't settle. The
+// search starts from a rough idea of the sweep.
+pub fn place_along(shape: Ellipsoid, path: Path, length: Length, rough_sweep: Angle) -> Place? {
+  claim if result is some(place) { is_along(place, shape, path, length) }
+
+  height = portion_of(path, rough_sweep).arc.end.height
+  guess = Guess { at: rough_sweep, inverse_slope: shape.rough_stretch(one - mul(height, height)) }
+  trial = try search.solve(guess, 0, path.arc.sweep, sweep => {
+    portion = portion_of(path, sweep)
     Trial { found: portion, miss: shape.length(portion.arc) - length, tolerance }
   })
 
-  trial.found
+  end_of(shape, path, trial.found)
 }
 
 proof fn fewer_is_nearer_zero(part: Int, steps: Int, parts: Int) {
@@ -80,32 +86,32 @@ proof fn fewer_is_nearer_zero(part: Int, steps: Int, parts: Int) {
 }
 
 // Says that a portion ends at the height that the path has after the portion's sweep.
-spec fn Track.reaches(self, portion: Portion) -> Bool {
-  start = @path.arc.start
+spec fn reaches(path: Path, portion: Portion) -> Bool {
+  start = path.arc.start
   height = start.height * portion.sweep.x + start.climb * portion.sweep.y
   portion.sweep.is_unit() and within(portion.arc.end.height * one - height, 4 * one)
 }
 
-fn Track.portion(self, angle: Angle) -> Portion {
-  claim @reaches(result)
+fn portion_of(path: Path, angle: Angle) -> Portion {
+  claim reaches(path, result)
 
-  start = @path.arc.start
+  start = path.arc.start
   sweep = trig.direction_of(angle)
-  proof sphere.circle_stays_small(@path.start_latitude, @path.departure, start.climb, sweep)
+  proof sphere.circle_stays_small(path.start_latitude, path.departure, start.climb, sweep)
   end = Station {
     height: mul(start.height, sweep.x) + mul(start.climb, sweep.y),
     climb: mul(start.climb, sweep.x) - mul(start.height, sweep.y),
   }
 
-  Portion { arc: Arc { ..@path.arc, end, sweep: angle }, sweep }
+  Portion { arc: Arc { ..path.arc, end, sweep: angle }, sweep }
 }
 
-fn Track.end_of(self, shape: Ellipsoid, portion: Portion) -> Place {
-  proved require @reaches(portion)
+fn end_of(shape: Ellipsoid, path: Path, portion: Portion) -> Place {
+  proved require reaches(path, portion)
 
   // This is the place as seen from above the north pole, with the start's meridian along x.
-  latitude = @path.start_latitude
-  departure = @path.departure
+  latitude = path.start_latitude
+  departure = path.departure
   from_axis = Vector {
     x: mul(latitude.x, portion.sweep.x) - mul3(latitude.y, departure.x, portion.sweep.y),
     y: mul(departure.y, portion.sweep.y),
@@ -113,7 +119,7 @@ fn Track.end_of(self, shape: Ellipsoid, portion: Portion) -> Place {
 
   height = portion.arc.end.height
   proof {
-    spec climb_error = @path.arc.start.climb * one - latitude.x * departure.x
+    spec climb_error = path.arc.start.climb * one - latitude.x * departure.x
     fixed.product_within(climb_error, portion.sweep.y, 2 * one, fixed.about_one)
 
     // The start is to the sweep and the heading as the pole is to a latitude and a longitude.
