@@ -88,6 +88,38 @@ pub fn Globe.passage(self, from: Point, to: Point, limit: Limit) -> Passage
   }
 }
 
+// Cuts a passage into parts of equal length as sailed, as `waypoints` cuts a leg. The points on the
+// run have exactly the limit's latitude.
+pub fn Globe.passage_waypoints(
+  self,
+  from: Point,
+  to: Point,
+  limit: Limit,
+  parts: Parts,
+) -> List<Point> fails BeyondLimit | Unsettled {
+  points = if @route(from, to, limit) is some(route) {
+    @route_waypoints(route, from, to, parts)
+  } else {
+    @waypoints(from, to, parts)
+  }
+
+  // Rounding never takes a point past the limit, so only a search that had gone astray could.
+  if not points.all(point => limit.allows(point.latitude)) { fail Unsettled {} }
+  points
+}
+
+fn Globe.route_waypoints(self, route: Route, from: Point, to: Point, parts: Parts) -> List<Point> {
+  var points: List<Point> = [from]
+  for step in 1..parts {
+    steps = if route.layout.is_reversed { parts - step } else { step }
+    place = route.way.place(@shape, steps, parts) else fail Unsettled {}
+    points.push(route.layout.point(route.origin, place))
+  }
+
+  points.push(to)
+  points
+}
+
 // A detour, how to turn it into the passage, and the end of the passage that it starts from.
 data Route { layout: Layout, origin: Point, way: Detour }
 

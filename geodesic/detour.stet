@@ -3,7 +3,7 @@
 
 must not panic
 
-import ../math/fixed { Fixed, mul, one }
+import ../math/fixed { Fixed, Sine, Vector, mul, one }
 import ../math/trig { degree }
 import ./ellipsoid { Ellipsoid }
 import ./shortest { Path, Span }
@@ -22,6 +22,7 @@ pub type Detour {
   limit: Int,
   pub readonly first: Approach,
   pub readonly last: Approach,
+  run_radius: Sine,
   run_gap: Extent,
   pub readonly length: Extent,
 } where -90 * degree <= limit <= 90 * degree and first.length + last.length <= length
@@ -39,10 +40,10 @@ pub fn find(shape: Ellipsoid, span: Span, limit: Int) -> Detour? {
   room = trig.radians(span.gap) - first.gap - last.gap
   if room < -(one >> 50) { return none }
   run_gap = max(room, 0)
-  run_length = mul(first.path.arc.clairaut.abs(), run_gap)
+  run_radius = shape.sphere_latitude(limit).x
 
-  length = try Extent.of(first.length + run_length + last.length)
-  Detour { span, limit, first, last, run_gap, length }
+  length = try Extent.of(first.length + mul(run_radius, run_gap) + last.length)
+  Detour { span, limit, first, last, run_radius, run_gap, length }
 }
 
 fn approach(shape: Ellipsoid, latitude: Int, limit: Int) -> Approach? {
@@ -61,16 +62,36 @@ pub fn Detour.departure(self) -> Int { shortest.heading(@first.path.departure) }
 
 pub fn Detour.arrival(self) -> Int {
   mirrored = @last.path.departure
-  shortest.heading(fixed.Vector { ..mirrored, x: -mirrored.x })
+  shortest.heading(Vector { ..mirrored, x: -mirrored.x })
 }
 
 // Where the run starts and ends.
-pub fn Detour.joins(self) -> Place { @on_run(0) }
+pub fn Detour.joins(self) -> Place { @on_run(@first.gap) }
 
-pub fn Detour.leaves(self) -> Place { @on_run(@run_gap) }
+pub fn Detour.leaves(self) -> Place { @on_run(@first.gap + @run_gap) }
 
-fn Detour.on_run(self, eastward: Fixed) -> Place {
-  require 0 <= eastward <= @run_gap
+fn Detour.on_run(self, eastward: Extent) -> Place {
+  Place { latitude: @limit, eastward: trig.to_nanodegrees(eastward) }
+}
 
-  Place { latitude: @limit, eastward: trig.to_nanodegrees(@first.gap + eastward) }
+// Cuts the detour into equal parts, and returns the place that's a number of them along. Returns
+// none if the search for it doesn't settle.
+pub fn Detour.place(self, shape: Ellipsoid, steps: Int, parts: Int) -> Place? {
+  require 0 <= steps <= parts, parts >= 1
+
+  behind = @length / parts * steps
+  ahead = @length - behind
+  if behind < @first.length { return @first.place(shape, behind) }
+  if ahead < @last.length {
+    mirrored = try @last.place(shape, ahead)
+    return Place { ..mirrored, eastward: (@span.gap - mirrored.eastward) % (360 * degree) }
+  }
+
+  past_joining = try fixed.rough_mul_div(behind - @first.length, one, @run_radius)
+  @on_run(try Extent.of(@first.gap + past_joining))
+}
+
+// A path's sweep is at most a ninth more than its length, so the length will do as a first guess.
+fn Approach.place(self, shape: Ellipsoid, length: Extent) -> Place? {
+  track.place_along(shape, @path, length, length)
 }

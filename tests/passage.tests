@@ -16,6 +16,7 @@ fn expect_leg(from: Point, to: Point, limit: Limit) {
   globe.Leg { length_mm, start_heading, final_heading } = earth.leg(from, to)
   expect earth.passage(from, to, limit)
     == Passage { length_mm, start_heading, final_heading, stretches: none }
+  expect earth.passage_waypoints(from, to, limit, 7) == earth.waypoints(from, to, 7)
 }
 
 const japan = Point { latitude: 34_900_000_000, longitude: 140 * degree }
@@ -161,4 +162,52 @@ test "between opposite points on a sphere, the run is nothing" {
   if limit.latitude > 0 {
     expect stretches.joins == stretches.leaves and 0 <= stretches.run_mm <= 1
   }
+}
+
+test "waypoints south of the Aleutians" {
+  points = [
+    japan,
+    Point(44_165_689_270, 158_722_833_810),
+    Point(49_424_847_072, -177_422_927_294),
+    Point(50 * degree, -150_966_902_921),
+    juan_de_fuca,
+  ]
+
+  expect earth.passage_waypoints(japan, juan_de_fuca, north(50), 4) == points
+  expect earth.passage_waypoints(juan_de_fuca, japan, north(50), 4) == points.reversed()
+}
+
+test "a halfway point on the run has the limit's latitude" {
+  (from, to, limit, halfway) = each(
+    (fremantle, good_hope, south(-40), Point(-40 * degree, 67_648_768_983)),
+    (at(45, -10), at(45, -60), north(45), at(45, -35)),
+    (at(60, 0), at(70, 180), north(75), Point(75 * degree, 74_975_495_427)),
+  )
+
+  expect earth.passage_waypoints(from, to, limit, 2) == [from, halfway, to]
+  expect earth.passage_waypoints(to, from, limit, 2) == [to, halfway, from]
+}
+
+test "between equal latitudes that are 180 degrees apart, every waypoint is east of the start" {
+  expect earth.passage_waypoints(at(60, 0), at(60, 180), north(60), 4)
+    == [at(60, 0), at(60, 45), at(60, 90), at(60, 135), at(60, 180)]
+  expect earth.passage_waypoints(at(60, 180), at(60, 0), north(60), 4)
+    == [at(60, 180), at(60, -135), at(60, -90), at(60, -45), at(60, 0)]
+}
+
+test "a run that's a nanodegree from the pole is still cut evenly" {
+  latitude = 90 * degree - 1
+  from = Point(latitude, 0)
+  points = earth.passage_waypoints(from, Point(latitude, 150 * degree), Limit(:north, latitude), 3)
+  expect points[1] == Point(latitude, 50 * degree) and points[2] == Point(latitude, 100 * degree)
+}
+
+test "one part has only its ends, just as they were given" {
+  expect earth.passage_waypoints(at(45, 350), at(45, -420), north(45), 1)
+    == [at(45, 350), at(45, -420)]
+}
+
+test "waypoints are refused for an end that's beyond the limit" {
+  expect earth.passage_waypoints(japan, juan_de_fuca, north(40), 1) fails :end
+  expect earth.passage_waypoints(japan, juan_de_fuca, north(30), 4) fails :start
 }
