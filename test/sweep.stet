@@ -1,12 +1,13 @@
 // Runs 100,000 hard legs through the built package, or as many as its argument says, to show that
-// every search settles. Then it cuts a long leg into as many parts.
-import globe { Point, degree, earth }
+// every search settles, and that every passage passes its checks. Then it cuts a long leg and a
+// long passage into as many parts.
+import globe { Limit, Point, degree, earth }
 import random
 import ../tests/voyages
 
 fn main() -> u8 {
   count = Env.args().first()?.to_int() else 100_000
-  var rng = random.new(1)
+  var rng = random.new(1), limit_rng = random.new(2)
   for _ in 0..count / 100 {
     radius_mm = globe.max_radius_mm >> rng.below(62)
     planet = voyages.draw_globe(edit rng, radius_mm)
@@ -14,6 +15,10 @@ fn main() -> u8 {
       voyage = voyages.draw(edit rng, planet)
       _ = planet.leg(voyage.from, voyage.to)
       _ = planet.waypoints(voyage.from, voyage.to, 3)
+
+      limit = voyages.draw_limit(edit limit_rng, voyage)
+      _ = planet.passage(voyage.from, voyage.to, limit)
+      _ = planet.passage_waypoints(voyage.from, voyage.to, limit, 6)
     }
 
     // Straight across a pole, it isn't proved that the way back has the opposite headings.
@@ -28,14 +33,23 @@ fn main() -> u8 {
 
   from = Point(-30 * degree, 0)
   to = Point(30 * degree, 179_900_000_000)
-  part_mm = earth.distance_mm(from, to) / count
-  points = earth.waypoints(from, to, count)
+  limit = Limit(:north, 31 * degree)
+  passage_mm = earth.passage(from, to, limit).length_mm
+  if not is_even(earth.waypoints(from, to, count), earth.distance_mm(from, to)) { return 1 }
+  if not is_even(earth.passage_waypoints(from, to, limit, count), passage_mm) { return 1 }
+  0
+}
+
+// A part is so short that the run's curve adds next to nothing to it.
+fn is_even(points: [Point], length_mm: Int) -> Bool {
+  count = points.size - 1
+  part_mm = length_mm / count
   for i in 0..count {
     if not (part_mm <= earth.distance_mm(points[i], points[i + 1]) <= part_mm + 1) {
       Log.line("part {i} isn't {part_mm} mm long")
-      return 1
+      return false
     }
   }
 
-  0
+  true
 }

@@ -1,5 +1,5 @@
 // Draws legs for the tests, most of them from the places where geodesic code tends to go wrong.
-import globe { Globe, Point, degree }
+import globe { Globe, Limit, Point, degree }
 import random
 
 pub data Voyage { planet: Globe, from: Point, to: Point }
@@ -59,6 +59,26 @@ pub fn draw_level(edit rng: random.Rng, planet: Globe) -> Voyage {
   }
 
   Voyage { planet, from, to: Point { ..from, longitude: from.longitude + eastward } }
+}
+
+// Returns a limit that the leg's ends are within. If the leg reaches further than its ends, it's
+// usually beyond the limit, which is often right beside an end or the leg's reach.
+pub fn draw_limit(edit rng: random.Rng, voyage: Voyage) -> Limit {
+  Voyage { planet, from, to } = voyage
+  reach = planet.reach(from, to)
+  to_north = reach.northernmost - max(from.latitude, to.latitude)
+  to_south = min(from.latitude, to.latitude) - reach.southernmost
+  is_north = if to_north == to_south { rng.below(2) == 0 } else { to_north > to_south }
+
+  room = max(to_north, to_south)
+  inside = match rng.below(3) {
+    0 => min(draw_small(edit rng).abs(), room)
+    1 => room - min(draw_small(edit rng).abs(), room)
+    else => rng.below(room + 1)
+  }
+
+  if is_north { return Limit(:north, reach.northernmost - inside) }
+  Limit(:south, reach.southernmost + inside)
 }
 
 // Returns an angle of either sign, from 0 to about 8 degrees, that's as likely to have any number
