@@ -98,3 +98,64 @@ test "a ship that sets off at the start heading passes each waypoint on time" (s
     expect ship.velocity.distance(surface.ship_at(voyage.to, leg.final_heading).velocity) < 1.2e-10
   }
 }
+
+// To hold its latitude, a ship has to steer around the globe's axis.
+fn Space.turned(self, angle: F64) -> Space {
+  Space { x: @x * angle.cos() - @y * angle.sin(), y: @x * angle.sin() + @y * angle.cos(), z: @z }
+}
+
+fn Ship.follow_parallel(edit self, distance: F64) {
+  Ship { position, velocity } = self
+  eastward = (position.x * velocity.y - position.y * velocity.x).sign()
+  angle = eastward * distance / (position.x * position.x + position.y * position.y).sqrt()
+  self = Ship { position: position.turned(angle), velocity: velocity.turned(angle) }
+}
+
+test "a ship that only steers along the limit passes a passage's points on time" (seed: u64) {
+  var rng = random.new(seed)
+  planet = voyages.draw_globe(edit rng, radius_mm)
+  voyage = voyages.draw(edit rng, planet)
+  limit = voyages.draw_limit(edit rng, voyage)
+  passage = planet.passage(voyage.from, voyage.to, limit)
+  stretches = passage.stretches else return
+  surface = Surface { squash: (F64(planet.polar_radius_mm) / F64(radius_mm)).powi(2) }
+  course = if passage.start_heading < 180 * degree { 90 * degree } else { 270 * degree }
+  parts = 1 + rng.below(7)
+
+  // The ship starts each stretch afresh. The run takes up the rounding of the other two, which is
+  // up to 1 mm each, and 0.5 mm more for the whole length. Rounding the angles costs less than 0.3.
+  points = planet.passage_waypoints(voyage.from, voyage.to, limit, parts)
+  var sailed_mm = 0
+  for stretch, (start, heading, length_mm, end, final_heading) in [
+    (voyage.from, passage.start_heading, stretches.first_mm, stretches.joins, course),
+    (stretches.joins, course, stretches.run_mm, stretches.leaves, course),
+    (stretches.leaves, course, stretches.last_mm, voyage.to, passage.final_heading),
+  ] {
+    ship = surface.ship_at(start, heading)
+    is_run = stretch == 1
+    arrived = surface.after(ship, F64(length_mm), is_run)
+    expect surface.miss_mm(arrived, end) < 2.8
+    if not is_run {
+      expect arrived.velocity.distance(surface.ship_at(end, final_heading).velocity) < 2.4e-10
+    }
+
+    for i, point in points {
+      along_mm = F64(passage.length_mm) * F64(i) / F64(parts) - F64(sailed_mm)
+      if 0.0 <= along_mm <= F64(length_mm) {
+        expect surface.miss_mm(surface.after(ship, along_mm, is_run), point) < 2.8
+      }
+    }
+
+    sailed_mm += length_mm
+  }
+}
+
+fn Surface.after(self, take ship: Ship, distance_mm: F64, is_run: Bool) -> Ship {
+  distance = distance_mm / F64(radius_mm)
+  if is_run { ship.follow_parallel(distance) } else { @sail(edit ship, distance) }
+  ship
+}
+
+fn Surface.miss_mm(self, ship: Ship, point: Point) -> F64 {
+  ship.position.distance(@ship_at(point, 0).position) * F64(radius_mm)
+}
