@@ -90,3 +90,35 @@ test digest_of {
   1 << 61, (1 << 61) - (1 << 52)      => 2_343_979_083_100_648_660
   1 << 61, (1 << 61) - (1 << 61) / 10 => -685_149_561_100_731_700
 }
+
+// Sums up the reaches and passages of 300 legs, each cut into 1 to 12 parts.
+fn passage_digest_of(equatorial_radius_mm: Int, polar_radius_mm: Int) -> Int {
+  planet = Globe(equatorial_radius_mm, polar_radius_mm)
+  var rng = random.new(3), digest = 0
+  for i in 0..300 {
+    voyage = draw(edit rng, planet)
+    limit = voyages.draw_limit(edit rng, voyage)
+    reach = planet.reach(voyage.from, voyage.to)
+    passage = planet.passage(voyage.from, voyage.to, limit)
+    var numbers: List<Int> = [reach.southernmost, reach.northernmost, passage.length_mm]
+    numbers.extend([passage.start_heading, passage.final_heading])
+    var points = planet.passage_waypoints(voyage.from, voyage.to, limit, 1 + i % 12)
+    if passage.stretches is some(stretches) {
+      numbers.extend([stretches.first_mm, stretches.run_mm, stretches.last_mm])
+      points.extend([stretches.joins, stretches.leaves])
+    }
+
+    for point in points { numbers.extend([point.latitude, point.longitude]) }
+    for n in numbers { digest = digest *% 1_000_003 +% n }
+  }
+
+  digest
+}
+
+test passage_digest_of {
+  6_378_137_000, 6_356_752_314        => -7_326_996_759_882_036_983
+  6_371_000_000, 6_371_000_000        => -4_554_204_406_360_806_483
+  10, 9                               => 3_825_845_016_053_822_935
+  1 << 61, (1 << 61) - 1              => 7_178_152_760_566_046_227
+  1 << 61, (1 << 61) - (1 << 61) / 10 => 5_591_687_844_514_464_342
+}
