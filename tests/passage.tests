@@ -211,3 +211,11 @@ test "waypoints are refused for an end that's beyond the limit" {
   expect earth.passage_waypoints(japan, juan_de_fuca, north(40), 1) fails :end
   expect earth.passage_waypoints(japan, juan_de_fuca, north(30), 4) fails :start
 }
+
+// Half the way around this sphere is all but a tie, and every passage here is just that long.
+test "a passage that's a tie isn't rounded below its leg" {
+  sphere = Globe(661_178_242_695_774_572, 661_178_242_695_774_572)
+  from = at(-30, 0)
+  to = at(30, 180)
+  expect sphere.passage(from, to, north(each(30..90))).length_mm == sphere.distance_mm(from, to)
+}
