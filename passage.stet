@@ -139,7 +139,11 @@ fn Globe.route(self, from: Point, to: Point, limit: Limit) -> Route? {
 // Rounds a detour's first and last stretches to the nearest millimeter, or else down, if that would
 // leave less than nothing for the run.
 fn Globe.outer_stretches_mm(self, way: Detour, total_mm: Int) -> (Int, Int) {
+  proved require total_mm >= fixed.round_product(way.length, @equatorial_radius_mm)
+  claim result.0 >= 0, result.1 >= 0, result.0 + result.1 <= total_mm
+
   radius_mm = @equatorial_radius_mm
+  proof mul_monotonic(way.first.length + way.last.length, way.length, radius_mm)
   first_mm = fixed.round_product(way.first.length, radius_mm)
   last_mm = fixed.round_product(way.last.length, radius_mm)
   if first_mm <= total_mm - last_mm { return (first_mm, last_mm) }

@@ -19,11 +19,11 @@ pub data Approach { path: Path, length: Extent, gap: Extent }
 
 pub type Detour {
   span: Span,
-  limit: Int,
+  pub readonly limit: Int,
   pub readonly first: Approach,
   pub readonly last: Approach,
   run_radius: Sine,
-  run_gap: Extent,
+  leaving_gap: Extent,  // The longitude that's crossed by the end of the run.
   pub readonly length: Extent,
 } where -90 * degree <= limit <= 90 * degree and first.length + last.length <= length
 
@@ -31,6 +31,7 @@ pub type Detour {
 // ends are within the limit and the shortest path isn't.
 pub fn find(shape: Ellipsoid, span: Span, limit: Int) -> Detour? {
   require -90 * degree <= limit <= 90 * degree
+  claim if result is some(detour) { detour.limit == limit }
 
   first = try approach(shape, span.south, limit)
   last = try approach(shape, span.north, limit)
@@ -41,9 +42,10 @@ pub fn find(shape: Ellipsoid, span: Span, limit: Int) -> Detour? {
   if room < -(one >> 50) { return none }
   run_gap = max(room, 0)
   run_radius = shape.sphere_latitude(limit).x
+  run_length = try Extent.of(mul(run_radius, run_gap))
 
-  length = try Extent.of(first.length + mul(run_radius, run_gap) + last.length)
-  Detour { span, limit, first, last, run_radius, run_gap, length }
+  length = try Extent.of(first.length + run_length + last.length)
+  Detour { span, limit, first, last, run_radius, leaving_gap: first.gap + run_gap, length }
 }
 
 fn approach(shape: Ellipsoid, latitude: Int, limit: Int) -> Approach? {
@@ -68,7 +70,7 @@ pub fn Detour.arrival(self) -> Int {
 // Where the run starts and ends.
 pub fn Detour.joins(self) -> Place { @on_run(@first.gap) }
 
-pub fn Detour.leaves(self) -> Place { @on_run(@first.gap + @run_gap) }
+pub fn Detour.leaves(self) -> Place { @on_run(@leaving_gap) }
 
 fn Detour.on_run(self, eastward: Extent) -> Place {
   Place { latitude: @limit, eastward: trig.to_nanodegrees(eastward) }

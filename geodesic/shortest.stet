@@ -226,10 +226,12 @@ pub fn tangent(shape: Ellipsoid, latitude: Int, parallel: Int) -> Tangent? {
   outer = mul(vertex.y.abs(), start.x)
   inner = mul(start.y.abs(), vertex.x)
   if not (0 <= inner <= outer) { return none }
+  proof sphere.product_of_parts(vertex.y.abs(), vertex.x, start.x, start.y.abs())
   rise = mul(fixed.sqrt(outer - inner), fixed.sqrt(outer + inner))
 
   side = parallel.sign()
   departure = (try Vector { x: rise * side, y: vertex.x }.polar()).direction
+  proof sphere.product_of_parts(start.x, start.y, departure.x, departure.y)
   arc = Arc {
     start: Station { height: start.y, climb: mul(start.x, departure.x) },
     end: Station { height: vertex.y, climb: 0 },
@@ -249,6 +251,7 @@ fn upper_angle(vector: Vector) -> Angle {
   require -2 * one < vector.x < 2 * one, 0 <= vector.y < 2 * one
 
   polar = vector.polar() else return 0
+  proof trig.short_fits_table(polar.direction)
   trig.angle_of(polar.direction)
 }
 
@@ -279,6 +282,7 @@ pub fn vertex_latitude(shape: Ellipsoid, path: Path) -> Int? {
   start = path.arc.start
   if start.climb.sign() * path.arc.end.climb.sign() >= 0 { return none }
   peak = Vector { x: start.height, y: start.climb }.polar() else never
+  proof sphere.peak_is_sine(path.start_latitude, path.departure, start.climb, peak.length)
 
   // A waypoint at the vertex is worked out another way, and mustn't round to a higher latitude. So
   // this leans toward the pole by more than either's error, which only matters in a near tie.

@@ -71,6 +71,8 @@ pub fn ratio(numerator: Int, denominator: Int) -> Fixed {
 // Returns the whole number that's nearest to x * n.
 pub fn round_product(x: Fixed, n: Int) -> Int {
   require -one * 31 / 8 <= x <= one * 31 / 8, 0 <= n <= 1 << half_bits
+  claim -one / 2 - (1 << 62) <= result * one - x * n <= one / 2
+  claim if x >= 0 { result >= 0 }
 
   product = mul(x, i128(n) << half_bits)
   Int((product + (1 << (half_bits - 1))) >> half_bits)
@@ -79,6 +81,8 @@ pub fn round_product(x: Fixed, n: Int) -> Int {
 // Returns x * n, rounded down to a whole number.
 pub fn floor_product(x: Fixed, n: Int) -> Int {
   require -one * 31 / 8 <= x <= one * 31 / 8, 0 <= n <= 1 << half_bits
+  claim -one - (1 << 62) <= result * one - x * n <= 0
+  claim if x >= 0 { result >= 0 }
 
   Int(mul(x, i128(n) << half_bits) >> half_bits)
 }
@@ -159,6 +163,7 @@ pub fn Vector.polar(self) -> Polar? {
   claim (result is none) == (@x == 0 and @y == 0)
   claim if result is some(polar) { polar.direction.is_unit() }
   claim if result is some(polar) and @x >= 0 { polar.direction.x >= 0 }
+  claim if result is some(polar) and @y >= 0 { polar.direction.y >= 0 }
   claim if result is some(polar) {
     0 <= polar.length and 4096 * polar.length * polar.length <= 4097 * @square()
   }
@@ -199,7 +204,12 @@ pub fn sqrt(x: Fixed) -> Fixed {
   // Scaling by an even power of two brings x to at least 1/4, and is easy to undo.
   scale = max(fraction_bits - bit_width(x), 0) / 2
   square = x << (2 * scale)
-  mul(square, inverse_sqrt(square)) >> scale
+  prove one / 4 <= square <= about_one by { cases bit_width(x) }
+  inverse = inverse_sqrt(square)
+  root = mul(square, inverse)
+  proof root_is_not_too_long(square, inverse, root)
+  proof parts_within(root, 0, about_one)
+  root >> scale
 }
 
 // Entry i is 2^11 / sqrt((i + 1/2) / 256).

@@ -86,3 +86,13 @@ pub proof fn circle_stays_small(latitude: Vector, departure: Vector, climb: Int,
   fixed.parts_within(climb, latitude.y, about_one)
   product_of_parts(latitude.y, climb, sweep.x, sweep.y)
 }
+
+// The height that a great circle reaches is no more than about 1, with room to spare.
+pub proof fn peak_is_sine(latitude: Vector, departure: Vector, climb: Int, peak: Int) {
+  require latitude.is_unit(), departure.is_unit(), is_product(climb, latitude.x, departure.x)
+  require 4096 * peak * peak <= 4097 * (latitude.y * latitude.y + climb * climb)
+  claim within(peak, one + one / 512)
+
+  point_has_unit_length(latitude, departure, climb, mul(latitude.x, departure.y))
+  fixed.parts_within(peak, 0, one + one / 512)
+}
