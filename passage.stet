@@ -7,6 +7,13 @@ pub data Reach { southernmost: Latitude, northernmost: Latitude }
 // Returns the lowest and highest latitudes of the shortest path, counting its ends, to the nearest
 // nanodegree.
 pub fn Globe.reach(self, from: Point, to: Point) -> Reach fails Unsettled {
+  claim never allocates
+  claim terminates
+  claim succeeds == @finds_path(from, to)
+  claim if succeeds {
+    every end in [from, to] { result.southernmost <= end.latitude <= result.northernmost }
+  }
+
   ends = Reach {
     southernmost: min(from.latitude, to.latitude),
     northernmost: max(from.latitude, to.latitude),
@@ -27,6 +34,9 @@ pub data Limit { side: Side, latitude: Latitude }
 
 // Makes a limit from a number that hasn't been checked.
 pub fn Limit.new(side: Side, latitude: Int) -> Limit fails BadLatitude {
+  claim succeeds == (-90 * degree <= latitude <= 90 * degree)
+  claim if succeeds { result.side == side and result.latitude == latitude }
+
   Limit { side, latitude: Latitude.of(latitude) else fail BadLatitude { latitude } }
 }
 
@@ -35,6 +45,15 @@ fn Limit.allows(self, latitude: Latitude) -> Bool {
     :north => latitude <= @latitude
     :south => latitude >= @latitude
   }
+}
+
+spec fn is_beyond(latitude: Int, limit: Limit) -> Bool {
+  (limit.side == :north and latitude > limit.latitude)
+    or (limit.side == :south and latitude < limit.latitude)
+}
+
+spec fn Reach.is_within(self, limit: Limit) -> Bool {
+  not is_beyond(@southernmost, limit) and not is_beyond(@northernmost, limit)
 }
 
 // Says which end of a passage is beyond its limit. It's the start if both are.
@@ -56,18 +75,80 @@ pub data Passage {
 // lengths before, between and after those points. The three add up to the passage's length.
 pub data Stretches { joins: Point, leaves: Point, first_mm: Int, run_mm: Int, last_mm: Int }
 
+spec fn Stretches.add_up_to(self, length_mm: Int) -> Bool {
+  @first_mm >= 0 and @run_mm >= 0 and @last_mm >= 0 and @first_mm + @run_mm + @last_mm == length_mm
+}
+
+spec fn is_turning_point(point: Point, limit: Limit) -> Bool {
+  point.latitude == limit.latitude and -180 * degree <= point.longitude < 180 * degree
+}
+
 // Returns the leg if its reach is within the limit. Otherwise the passage takes the shortest path
 // that joins the limit heading due east or west, runs along it, and leaves it in the same manner.
 // Between nearly opposite points, a way around the other pole may be shorter.
 pub fn Globe.passage(self, from: Point, to: Point, limit: Limit) -> Passage
     fails BeyondLimit | Unsettled {
-  route = @route(from, to, limit)
+  claim never allocates
+  claim terminates
+  claim (fails BeyondLimit.start) == is_beyond(from.latitude, limit)
+  claim (fails BeyondLimit.end)
+    == (is_beyond(to.latitude, limit) and not is_beyond(from.latitude, limit))
+
+  claim if succeeds {
+    @leg(from, to) returns leg and result.length_mm >= leg.length_mm
+  }
+
+  claim if @reach(from, to) returns reach and reach.is_within(limit) {
+    succeeds
+      and @leg(from, to) returns leg
+      and result == Passage {
+        length_mm: leg.length_mm,
+        start_heading: leg.start_heading,
+        final_heading: leg.final_heading,
+        stretches: none,
+      }
+  }
+
+  claim if succeeds and @reach(from, to) returns reach and not reach.is_within(limit) {
+    result.stretches is some(stretches)
+      and stretches.add_up_to(result.length_mm)
+      and is_turning_point(stretches.joins, limit)
+      and is_turning_point(stretches.leaves, limit)
+  }
+
+  claim if succeeds { @is_passage(result, from, to, limit) }
+  claim if @route(from, to, limit) returns _ { succeeds }
+
+  found = @route(from, to, limit)
   Leg { length_mm, start_heading, final_heading } = @leg(from, to)
+  route = found else return Passage { length_mm, start_heading, final_heading, stretches: none }
+  @passage_along(route, length_mm)
+}
+
+// Says that a passage has stretches just if there's a route, and then follows it.
+spec fn Globe.is_passage(self, passage: Passage, from: Point, to: Point, limit: Limit) -> Bool {
+  @route(from, to, limit) returns _
+    and @leg(from, to) returns _
+    and @route(from, to, limit) returns found
+    and @leg(from, to) returns leg
+    and if found is some(route) {
+      @passage_along(route, leg.length_mm) returns _
+        and passage == @passage_along(route, leg.length_mm)
+    } else {
+      passage == Passage {
+        length_mm: leg.length_mm,
+        start_heading: leg.start_heading,
+        final_heading: leg.final_heading,
+        stretches: none,
+      }
+    }
+}
+
+fn Globe.passage_along(self, route: Route, leg_mm: Int) -> Passage {
   Route { layout, origin, way } = route
-    else return Passage { length_mm, start_heading, final_heading, stretches: none }
 
   // A detour may be so little longer than its leg that a near tie rounds them the wrong way around.
-  total_mm = max(fixed.round_product(way.length, @equatorial_radius_mm), length_mm)
+  total_mm = max(fixed.round_product(way.length, @equatorial_radius_mm), leg_mm)
   (south_mm, north_mm) = @outer_stretches_mm(way, total_mm)
 
   (joins, leaves) =
@@ -97,6 +178,27 @@ pub fn Globe.passage_waypoints(
   limit: Limit,
   parts: Parts,
 ) -> List<Point> fails BeyondLimit | Unsettled {
+  claim terminates
+  claim (fails BeyondLimit.start) == is_beyond(from.latitude, limit)
+  claim (fails BeyondLimit.end)
+    == (is_beyond(to.latitude, limit) and not is_beyond(from.latitude, limit))
+
+  claim if succeeds {
+    result.size == parts + 1 and result[0] == from and result[parts] == to
+  }
+
+  claim if succeeds {
+    every i in 1..parts { -180 * degree <= result[i].longitude < 180 * degree }
+  }
+
+  claim if succeeds {
+    every point in result { not is_beyond(point.latitude, limit) }
+  }
+
+  claim if succeeds {
+    every i in 1..parts { @is_passage_waypoint(result[i], from, to, limit, parts, i) }
+  }
+
   points = if @route(from, to, limit) is some(route) {
     @route_waypoints(route, from, to, parts)
   } else {
@@ -109,8 +211,19 @@ pub fn Globe.passage_waypoints(
 }
 
 fn Globe.route_waypoints(self, route: Route, from: Point, to: Point, parts: Parts) -> List<Point> {
+  claim if succeeds {
+    result.size == parts + 1 and result[0] == from and result[parts] == to
+  }
+
+  claim if succeeds {
+    every i in 1..parts { route.has_waypoint(@shape, result[i], parts, i) }
+  }
+
   var points: List<Point> = [from]
   for step in 1..parts {
+    invariant points.size == step, points[0] == from
+    invariant every i in 1..step { route.has_waypoint(@shape, points[i], parts, i) }
+
     steps = if route.layout.is_reversed { parts - step } else { step }
     place = route.way.place(@shape, steps, parts) else fail Unsettled {}
     points.push(route.layout.point(route.origin, place))
@@ -118,6 +231,34 @@ fn Globe.route_waypoints(self, route: Route, from: Point, to: Point, parts: Part
 
   points.push(to)
   points
+}
+
+// Says that a point is the one that's this many parts along a passage.
+spec fn Globe.is_passage_waypoint(
+  self,
+  point: Point,
+  from: Point,
+  to: Point,
+  limit: Limit,
+  parts: Parts,
+  step: Int,
+) -> Bool {
+  require 0 <= step <= parts
+
+  @route(from, to, limit) returns _
+    and @route(from, to, limit) returns found
+    and if found is some(route) {
+      route.has_waypoint(@shape, point, parts, step)
+    } else {
+      @is_waypoint(point, from, to, parts, step)
+    }
+}
+
+spec fn Route.has_waypoint(self, shape: Ellipsoid, point: Point, parts: Parts, step: Int) -> Bool {
+  require 0 <= step <= parts
+
+  @way.place(shape, if @layout.is_reversed { parts - step } else { step }, parts) is some(place)
+    and point == @layout.point(@origin, place)
 }
 
 // A detour, how to turn it into the passage, and the end of the passage that it starts from.

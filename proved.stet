@@ -1,6 +1,6 @@
 // The laws that compare two calls. This file is only here for its proofs, and users can't import
 // it.
-import ./globe { Globe, Parts, Point, degree, is_shifted }
+import ./globe { Globe, Limit, Parts, Passage, Point, Stretches, degree, is_shifted }
 
 pub proof fn same_length_both_ways(planet: Globe, a: Point, b: Point) {
   claim if planet.distance_mm(a, b) returns out and planet.distance_mm(b, a) returns back {
@@ -91,5 +91,150 @@ pub proof fn shift_moves_waypoints(
       and planet.waypoints(new_a, new_b, parts) returns shifted
       and 0 < i < parts {
     globe.shift_moves_waypoint(planet, a, b, points[i], new_a, new_b, shifted[i], parts, i)
+  }
+}
+
+pub proof fn same_reach_both_ways(planet: Globe, a: Point, b: Point) {
+  claim if planet.reach(a, b) returns out and planet.reach(b, a) returns back { out == back }
+}
+
+pub proof fn same_passage_length_both_ways(planet: Globe, a: Point, b: Point, limit: Limit) {
+  claim if planet.passage(a, b, limit) returns out and planet.passage(b, a, limit) returns back {
+    out.length_mm == back.length_mm and (out.stretches is none) == (back.stretches is none)
+  }
+
+  // Neither direction fails unless both do.
+  claim if planet.passage(a, b, limit) succeeds and planet.passage(b, a, limit) fails { false }
+
+  globe.route_is_same_both_ways(planet, a, b, limit)
+  if planet.passage(a, b, limit) returns out and planet.passage(b, a, limit) returns back {
+    globe.passage_sails_both_ways(planet, a, b, limit, out, back)
+  }
+}
+
+pub proof fn passage_is_reversed_on_way_back(planet: Globe, a: Point, b: Point, limit: Limit) {
+  require not is_across_pole(a, b)
+
+  claim if planet.passage(a, b, limit) returns out
+      and out.stretches is some(there)
+      and planet.passage(b, a, limit) returns back
+      and back.stretches is some(home) {
+    are_opposite(back.start_heading, out.final_heading)
+      and are_opposite(back.final_heading, out.start_heading)
+      and (home.joins, home.leaves) == (there.leaves, there.joins)
+      and (home.first_mm, home.run_mm, home.last_mm)
+        == (there.last_mm, there.run_mm, there.first_mm)
+  }
+
+  if planet.passage(a, b, limit) returns out and planet.passage(b, a, limit) returns back {
+    globe.passage_sails_both_ways(planet, a, b, limit, out, back)
+  }
+}
+
+pub proof fn same_passage_waypoints_both_ways(
+  planet: Globe,
+  a: Point,
+  b: Point,
+  limit: Limit,
+  parts: Parts,
+  i: Int,
+) {
+  require not is_across_pole(a, b), not is_one_pole(a, b), 0 <= i <= parts
+
+  claim if planet.passage_waypoints(a, b, limit, parts) returns out
+      and planet.passage_waypoints(b, a, limit, parts) returns back {
+    out[i] == back[parts - i]
+  }
+
+  if planet.passage_waypoints(a, b, limit, parts) returns out
+      and planet.passage_waypoints(b, a, limit, parts) returns back
+      and 0 < i < parts
+      and not is_one_point(a, b) {
+    globe.passage_waypoint_is_on_way_back(planet, a, b, limit, out[i], back[parts - i], parts, i)
+  }
+}
+
+pub proof fn passage_within_limit_has_legs_waypoints(
+  planet: Globe,
+  a: Point,
+  b: Point,
+  limit: Limit,
+  parts: Parts,
+  i: Int,
+) {
+  require 0 <= i <= parts
+
+  claim if planet.passage(a, b, limit) returns passage
+      and passage.stretches is none
+      and planet.passage_waypoints(a, b, limit, parts) returns points
+      and planet.waypoints(a, b, parts) returns along_leg {
+    points[i] == along_leg[i]
+  }
+}
+
+pub proof fn shift_only_moves_passage(
+  planet: Globe,
+  a: Point,
+  b: Point,
+  new_a: Point,
+  new_b: Point,
+  limit: Limit,
+) {
+  require is_shifted(a, b, new_a, new_b)
+
+  claim if planet.reach(a, b) returns reach and planet.reach(new_a, new_b) returns shifted {
+    shifted == reach
+  }
+
+  claim if planet.passage(a, b, limit) returns passage
+      and planet.passage(new_a, new_b, limit) returns shifted {
+    Passage { ..shifted, stretches: passage.stretches } == passage
+      and (shifted.stretches is none) == (passage.stretches is none)
+      and if passage.stretches is some(stretches) and shifted.stretches is some(moved) {
+        Stretches { ..moved, joins: stretches.joins, leaves: stretches.leaves } == stretches
+          and is_shifted(a, stretches.joins, new_a, moved.joins)
+          and is_shifted(a, stretches.leaves, new_a, moved.leaves)
+      }
+  }
+
+  globe.shift_keeps_layout(a, b, new_a, new_b)
+  if planet.passage(a, b, limit) returns passage
+      and planet.passage(new_a, new_b, limit) returns shifted {
+    globe.shift_moves_passage(planet, a, b, passage, new_a, new_b, shifted, limit)
+  }
+}
+
+pub proof fn shift_moves_passage_waypoints(
+  planet: Globe,
+  a: Point,
+  b: Point,
+  new_a: Point,
+  new_b: Point,
+  limit: Limit,
+  parts: Parts,
+  i: Int,
+) {
+  require is_shifted(a, b, new_a, new_b), 0 <= i <= parts
+
+  claim if planet.passage_waypoints(a, b, limit, parts) returns points
+      and planet.passage_waypoints(new_a, new_b, limit, parts) returns shifted {
+    is_shifted(a, points[i], new_a, shifted[i])
+  }
+
+  if planet.passage_waypoints(a, b, limit, parts) returns points
+      and planet.passage_waypoints(new_a, new_b, limit, parts) returns shifted
+      and 0 < i < parts {
+    globe.shift_moves_passage_waypoint(
+      planet,
+      a,
+      b,
+      points[i],
+      new_a,
+      new_b,
+      shifted[i],
+      limit,
+      parts,
+      i,
+    )
   }
 }

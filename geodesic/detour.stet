@@ -80,6 +80,7 @@ fn Detour.on_run(self, eastward: Extent) -> Place {
 // none if the search for it doesn't settle.
 pub fn Detour.place(self, shape: Ellipsoid, steps: Int, parts: Int) -> Place? {
   require 0 <= steps <= parts, parts >= 1
+  claim if result is some(place) { @has_place(shape, place, @length / parts * steps) }
 
   behind = @length / parts * steps
   ahead = @length - behind
@@ -91,6 +92,18 @@ pub fn Detour.place(self, shape: Ellipsoid, steps: Int, parts: Int) -> Place? {
 
   past_joining = try fixed.rough_mul_div(behind - @first.length, one, @run_radius)
   @on_run(try Extent.of(@first.gap + past_joining))
+}
+
+// Says that a place is on the limit if it's part of the run, and otherwise comes from a search that
+// has settled on this length from the detour's start.
+spec fn Detour.has_place(self, shape: Ellipsoid, place: Place, length: Int) -> Bool {
+  if length < @first.length { return track.is_along(place, shape, @first.path, length) }
+  if @length - length >= @last.length { return place.latitude == @limit }
+  any mirrored: Place {
+    track.is_along(mirrored, shape, @last.path, @length - length)
+      and place.latitude == mirrored.latitude
+      and (place.eastward + mirrored.eastward - @span.gap) % (360 * degree) == 0
+  }
 }
 
 // A path's sweep is at most a ninth more than its length, so the length will do as a first guess.
