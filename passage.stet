@@ -222,6 +222,8 @@ fn Globe.route_waypoints(self, route: Route, from: Point, to: Point, parts: Part
   var points: List<Point> = [from]
   for step in 1..parts {
     invariant points.size == step, points[0] == from
+
+    // Each point so far is the detour's.
     invariant every i in 1..step { route.has_waypoint(@shape, points[i], parts, i) }
 
     steps = if route.layout.is_reversed { parts - step } else { step }
@@ -284,7 +286,6 @@ fn Globe.outer_stretches_mm(self, way: Detour, total_mm: Int) -> (Int, Int) {
   claim result.0 >= 0, result.1 >= 0, result.0 + result.1 <= total_mm
 
   radius_mm = @equatorial_radius_mm
-  proof mul_monotonic(way.first.length + way.last.length, way.length, radius_mm)
   first_mm = fixed.round_product(way.first.length, radius_mm)
   last_mm = fixed.round_product(way.last.length, radius_mm)
   if first_mm <= total_mm - last_mm { return (first_mm, last_mm) }

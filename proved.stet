@@ -106,7 +106,6 @@ pub proof fn same_passage_length_both_ways(planet: Globe, a: Point, b: Point, li
   // Neither direction fails unless both do.
   claim if planet.passage(a, b, limit) succeeds and planet.passage(b, a, limit) fails { false }
 
-  globe.route_is_same_both_ways(planet, a, b, limit)
   if planet.passage(a, b, limit) returns out and planet.passage(b, a, limit) returns back {
     globe.passage_sails_both_ways(planet, a, b, limit, out, back)
   }

@@ -251,7 +251,6 @@ fn upper_angle(vector: Vector) -> Angle {
   require -2 * one < vector.x < 2 * one, 0 <= vector.y < 2 * one
 
   polar = vector.polar() else return 0
-  proof trig.short_fits_table(polar.direction)
   trig.angle_of(polar.direction)
 }
 

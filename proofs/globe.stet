@@ -42,11 +42,13 @@ internal spec fn is_way_back(out: Passage, back: Passage) -> Bool {
     and (home.first_mm, home.run_mm, home.last_mm) == (there.last_mm, there.run_mm, there.first_mm)
 }
 
-internal proof fn route_is_same_both_ways(planet: Globe, a: Point, b: Point, limit: Limit) {
-  claim if planet.route(a, b, limit) returns _ { planet.route(b, a, limit) returns _ }
-  claim if planet.route(a, b, limit) returns out {
-    planet.route(b, a, limit) returns back and out?.way == back?.way
+proof fn route_is_same_both_ways(planet: Globe, a: Point, b: Point, limit: Limit) {
+  claim if planet.route(a, b, limit) returns out and planet.route(b, a, limit) returns back {
+    out?.way == back?.way
   }
+
+  // Both directions have one span, and that's all that the reach and the detour depend on.
+  prove lay_out(b, a)?.span == lay_out(a, b)?.span
 }
 
 proof fn route_sails_both_ways(planet: Globe, out: Route, back: Route, leg_mm: Int) {
@@ -79,7 +81,6 @@ internal proof fn passage_sails_both_ways(
   }
 
   route_is_same_both_ways(planet, a, b, limit)
-  way_back_is_reversed(a, b)
   if planet.route(a, b, limit) returns found
       and planet.route(b, a, limit) returns found_back
       and planet.leg(a, b) returns leg
@@ -211,33 +212,7 @@ internal proof fn shift_moves_passage_waypoint(
   claim is_shifted(a, point, new_a, new_point)
 
   shift_keeps_route(planet, a, b, new_a, new_b, limit)
-  if planet.route(a, b, limit) returns found and planet.route(new_a, new_b, limit) returns shifted {
-    if found is some(route) and shifted is some(moved) {
-      shift_moves_route_waypoint(
-        planet.shape, a, route, point, new_a, moved, new_point, parts, step,
-      )
-    } else {
-      shift_moves_waypoint(planet, a, b, point, new_a, new_b, new_point, parts, step)
-    }
+  if planet.route(a, b, limit) returns found and found is none {
+    shift_moves_waypoint(planet, a, b, point, new_a, new_b, new_point, parts, step)
   }
-}
-
-proof fn shift_moves_route_waypoint(
-  shape: Ellipsoid,
-  a: Point,
-  route: Route,
-  point: Point,
-  new_a: Point,
-  moved: Route,
-  new_point: Point,
-  parts: Parts,
-  step: Int,
-) {
-  require moved.layout == route.layout,
-    moved.way == route.way,
-    is_shifted(a, route.origin, new_a, moved.origin)
-  require 0 <= step <= parts
-  require route.has_waypoint(shape, point, parts, step),
-    moved.has_waypoint(shape, new_point, parts, step)
-  claim is_shifted(a, point, new_a, new_point)
 }

@@ -94,5 +94,4 @@ pub proof fn peak_is_sine(latitude: Vector, departure: Vector, climb: Int, peak:
   claim within(peak, one + one / 512)
 
   point_has_unit_length(latitude, departure, climb, mul(latitude.x, departure.y))
-  fixed.parts_within(peak, 0, one + one / 512)
 }
