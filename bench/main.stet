@@ -1,5 +1,5 @@
 // Times each kind of call on Earth.
-import globe { Point, degree, earth }
+import globe { Limit, Point, degree, earth }
 import random
 import extra/timing
 
@@ -15,16 +15,32 @@ fn legs(spread: Int, is_opposite: Bool = false) -> timing.Inputs<(Point, Point)>
   }))
 }
 
+// Returns legs across an ocean, which all go north of 50 degrees.
+fn crossings() -> timing.Inputs<(Point, Point)> {
+  var rng = random.new(1)
+  timing.inputs(List.filled_by(1000, _ => {
+    from = Point(40 * degree + rng.below(10 * degree), 0)
+    (from, Point(40 * degree + rng.below(10 * degree), 100 * degree + rng.below(50 * degree)))
+  }))
+}
+
 fn main() {
   anywhere = legs(360 * degree)
   coastal = legs(degree)
   opposite = legs(degree / 10, is_opposite: true)
+  northern = crossings()
+  limit = Limit(:north, 50 * degree)
   report = timing.run((edit bench) => {
     bench.time("distance", anywhere, ((from, to)) => earth.distance_mm(from, to))
     bench.time("leg", anywhere, ((from, to)) => earth.leg(from, to))
     bench.time("short leg", coastal, ((from, to)) => earth.leg(from, to))
     bench.time("nearly opposite leg", opposite, ((from, to)) => earth.leg(from, to))
     bench.time("100 waypoints", anywhere, ((from, to)) => earth.waypoints(from, to, 101))
+    bench.time("reach", anywhere, ((from, to)) => earth.reach(from, to))
+    bench.time("passage", northern, ((from, to)) => earth.passage(from, to, limit))
+    bench.time("100 passage waypoints", northern, ((from, to)) => {
+      earth.passage_waypoints(from, to, limit, 101)
+    })
   })
 
   Console.print(report.text())
