@@ -3,7 +3,7 @@
 
 pub module
 
-part passage, proofs/globe
+part passage, rounded, proofs/globe
 
 must not panic
 

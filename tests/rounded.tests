@@ -1,0 +1,64 @@
+import globe { BadDecimals, Point, degree, earth }
+
+// Makes a point from degrees.
+fn at(latitude: F64, longitude: F64) -> Point {
+  Point(Int((latitude * 1e9).round()), Int((longitude * 1e9).round()))
+}
+
+const bishop_rock = Point { latitude: 49_873_000_000, longitude: -6_445_000_000 }
+const ambrose_light = Point { latitude: 40_450_000_000, longitude: -73_800_000_000 }
+
+fn atlantic(decimals: Int) -> List<Point> {
+  earth.rounded_waypoints(bishop_rock, ambrose_light, 4, decimals)
+}
+
+fn halfway(from: Point, to: Point, decimals: Int) -> Point {
+  earth.rounded_waypoints(from, to, 2, decimals)[1]
+}
+
+test "a leg's waypoints are rounded, and its ends are left alone" {
+  expect atlantic(4)[1..4] == [at(51.5985, -24.7611), at(50.3678, -43.2739), at(46.4343, -59.9083)]
+  expect atlantic(0)
+    == [bishop_rock, at(52.0, -25.0), at(50.0, -43.0), at(46.0, -60.0), ambrose_light]
+}
+
+test "nine decimals gives the full waypoints" {
+  expect atlantic(9)[1] == Point(51_598_547_050, -24_761_143_154)
+  expect atlantic(9) == earth.waypoints(bishop_rock, ambrose_light, 4)
+}
+
+test "any other number of decimals is refused, even with nothing to round" {
+  decimals = each(-1, 10, Int.min_value(), Int.max_value())
+  expect earth.rounded_waypoints(
+    bishop_rock,
+    ambrose_light,
+    each(1, 4),
+    decimals,
+  ) fails BadDecimals { .. }
+}
+
+expect atlantic(10) fails BadDecimals { decimals: 10 }
+expect "{BadDecimals { decimals: -1 }}" == "a waypoint can have 0 to 9 decimals, not -1"
+
+test "a tie goes north or east" {
+  expect halfway(at(0.0, 0.0), at(0.0, 3.0), 0) == at(0.0, 2.0)
+  expect halfway(at(0.0, 0.0), at(0.0, -3.0), 0) == at(0.0, -1.0)
+  expect halfway(at(-10.25, 20.25), at(-10.25, 20.25), 1) == at(-10.2, 20.3)
+  expect halfway(Point(5, -5), Point(5, -5), 8) == Point(10, 0)
+  expect halfway(Point(4, -6), Point(4, -6), 8) == Point(0, -10)
+}
+
+test "a longitude that rounds to 180 degrees is given as -180" {
+  expect earth.rounded_waypoints(at(0.0, 179.0), at(0.0, 180.92), 2, 1)
+    == [at(0.0, 179.0), at(0.0, -180.0), at(0.0, 180.92)]
+}
+
+test "a latitude may round to a pole" {
+  expect halfway(at(89.5, 10.2), at(89.5, 10.2), 0) == Point(90 * degree, 10 * degree)
+  expect halfway(at(-89.6, 10.2), at(-89.6, 10.2), 0) == Point(-90 * degree, 10 * degree)
+}
+
+test "neighbors that round to the same place are all kept" {
+  expect earth.rounded_waypoints(at(1.1, 2.1), at(1.2, 2.2), 3, 0)
+    == [at(1.1, 2.1), at(1.0, 2.0), at(1.0, 2.0), at(1.2, 2.2)]
+}
