@@ -25,6 +25,35 @@ pub fn Globe.rounded_waypoints(
   points
 }
 
+// Returns `passage_waypoints`, rounded as `rounded_waypoints` rounds a leg's. But a latitude whose
+// nearest value is beyond the limit is rounded the other way, even if the passage is its leg.
+pub fn Globe.rounded_passage_waypoints(
+  self,
+  from: Point,
+  to: Point,
+  limit: Limit,
+  parts: Parts,
+  decimals: Int,
+) -> List<Point> fails BadDecimals | BeyondLimit | Unsettled {
+  places = Decimals.of(decimals) else fail BadDecimals { decimals }
+  var points = @passage_waypoints(from, to, limit, parts)
+  for i in 1..parts { points[i] = round_within(points[i], limit, places) }
+  points
+}
+
+// The point is within the limit, so at least one of the two latitudes that it's between is too.
+fn round_within(point: Point, limit: Limit, decimals: Decimals) -> Point {
+  nearest = round_point(point, decimals)
+  if limit.allows(nearest.latitude) { return nearest }
+
+  latitude = match limit.side {
+    :north => nearest.latitude - last_place(decimals)
+    :south => nearest.latitude + last_place(decimals)
+  }
+
+  Point { ..nearest, latitude }
+}
+
 fn round_point(point: Point, decimals: Decimals) -> Point {
   longitude = round_angle(point.longitude, decimals)
   Point {

@@ -1,4 +1,4 @@
-import globe { BadDecimals, Point, degree, earth }
+import globe { BadDecimals, Limit, Point, degree, earth }
 
 // Makes a point from degrees.
 fn at(latitude: F64, longitude: F64) -> Point {
@@ -61,4 +61,47 @@ test "a latitude may round to a pole" {
 test "neighbors that round to the same place are all kept" {
   expect earth.rounded_waypoints(at(1.1, 2.1), at(1.2, 2.2), 3, 0)
     == [at(1.1, 2.1), at(1.0, 2.0), at(1.0, 2.0), at(1.2, 2.2)]
+}
+
+const japan = Point { latitude: 34_900_000_000, longitude: 140 * degree }
+const juan_de_fuca = Point { latitude: 48_500_000_000, longitude: -124_800_000_000 }
+
+fn pacific(limit: Int, decimals: Int) -> List<Point> {
+  earth.rounded_passage_waypoints(japan, juan_de_fuca, Limit(:north, limit), 4, decimals)
+}
+
+fn indian(limit: Int, decimals: Int) -> List<Point> {
+  (from, to) = (at(-32.0, 115.5), at(-34.5, 18.5))
+  earth.rounded_passage_waypoints(from, to, Limit(:south, limit), 4, decimals)
+}
+
+test "a passage's waypoints are rounded, and may touch the limit" {
+  expect pacific(50 * degree, 2)
+    == [japan, at(44.17, 158.72), at(49.42, -177.42), at(50.0, -150.97), juan_de_fuca]
+  expect indian(-40 * degree, 3)[1..4]
+    == [at(-38.402, 92.835), at(-40.0, 67.649), at(-39.455, 42.227)]
+}
+
+test "a latitude is never rounded past the limit" {
+  expect pacific(49_600_000_000, 1)[3].latitude == 49_600_000_000
+  expect pacific(each(49_500_000_000, 49_600_000_000, 50 * degree - 1), 0)[3].latitude
+    == 49 * degree
+  expect pacific(50 * degree - 1, 8)[3].latitude == 50 * degree - 10
+  expect indian(-39_960_000_000, 1)[2].latitude == -39_900_000_000
+}
+
+test "the limit comes first even if the passage is its leg" {
+  limit = Limit(:north, 51_700_000_000)
+  expect earth.passage(bishop_rock, ambrose_light, limit).stretches is none
+  expect earth.rounded_passage_waypoints(bishop_rock, ambrose_light, limit, 4, 0)
+    == [bishop_rock, at(51.0, -25.0), at(50.0, -43.0), at(46.0, -60.0), ambrose_light]
+
+  touched = Limit(:north, 52 * degree)
+  expect earth.rounded_passage_waypoints(bishop_rock, ambrose_light, touched, 4, 0) == atlantic(0)
+}
+
+test "a passage refuses bad decimals first, and then an end that's beyond the limit" {
+  expect pacific(each(30, 50) * degree, each(-1, 10)) fails BadDecimals { .. }
+  expect pacific(30 * degree, 2) fails :start
+  expect pacific(40 * degree, 2) fails :end
 }

@@ -182,3 +182,37 @@ test "shifting both longitudes shifts a passage's points, and changes nothing el
     expect (point.longitude - points[i].longitude - shift) % (360 * degree) == 0
   }
 }
+
+// Lists the values with this many decimals that are less than one in the last of them from an
+// angle. The nearest comes first, or in a tie the higher.
+fn roundings(angle: Int, decimals: Int) -> List<Int> {
+  var unit = degree
+  for _ in 0..decimals { unit /= 10 }
+  [-1, 0, 1]
+    .map(offset => (angle / unit + offset) * unit)
+    .filter(value => (value - angle).abs() < unit)
+    .sorted_by(value => ((value - angle).abs(), -value))
+}
+
+fn round_plainly(points: [Point], decimals: Int, limit: Limit) -> List<Point> {
+  List.filled_by(points.size, i => {
+    if i == 0 or i == points.size - 1 { return points[i] }
+    east = roundings(points[i].longitude, decimals)[0]
+    longitude = (east + 180 * degree) % (360 * degree) - 180 * degree
+    choices = roundings(points[i].latitude, decimals).map(latitude => Point(latitude, longitude))
+    choices.filter(point => not is_beyond(point, limit))[0]
+  })
+}
+
+test "waypoints to fewer decimals are the nearest that keep within the limit" (seed: u64) {
+  var rng = random.new(seed)
+  voyage = draw(edit rng)
+  Voyage { planet, from, to } = voyage
+  limit = voyages.draw_limit(edit rng, voyage)
+  parts = 1 + rng.below(8)
+  decimals = rng.below(10)
+  expect planet.rounded_waypoints(from, to, parts, decimals)
+    == round_plainly(planet.waypoints(from, to, parts), decimals, Limit(:north, 90 * degree))
+  expect planet.rounded_passage_waypoints(from, to, limit, parts, decimals)
+    == round_plainly(planet.passage_waypoints(from, to, limit, parts), decimals, limit)
+}
