@@ -19,6 +19,19 @@ pub fn Globe.rounded_waypoints(
   parts: Parts,
   decimals: Int,
 ) -> List<Point> fails BadDecimals | Unsettled {
+  claim terminates
+  claim (fails BadDecimals) == (decimals < 0 or decimals > 9)
+  claim if fails Unsettled(_) { not @finds_waypoints(from, to, parts) }
+  claim if succeeds {
+    result.size == parts + 1 and result[0] == from and result[parts] == to
+  }
+
+  claim if succeeds and @waypoints(from, to, parts) returns full {
+    every i in 1..parts {
+      is_close(result[i], full[i], decimals) and is_nearest(result[i], full[i], decimals)
+    }
+  }
+
   places = Decimals.of(decimals) else fail BadDecimals { decimals }
   var points = @waypoints(from, to, parts)
   for i in 1..parts { points[i] = round_point(points[i], places) }
@@ -35,6 +48,29 @@ pub fn Globe.rounded_passage_waypoints(
   parts: Parts,
   decimals: Int,
 ) -> List<Point> fails BadDecimals | BeyondLimit | Unsettled {
+  claim terminates
+  claim (fails BadDecimals) == (decimals < 0 or decimals > 9)
+  claim if 0 <= decimals <= 9 {
+    (fails BeyondLimit.start) == is_beyond(from.latitude, limit)
+      and (fails BeyondLimit.end)
+        == (is_beyond(to.latitude, limit) and not is_beyond(from.latitude, limit))
+  }
+
+  claim if succeeds {
+    result.size == parts + 1 and result[0] == from and result[parts] == to
+  }
+
+  claim if succeeds {
+    every point in result { not is_beyond(point.latitude, limit) }
+  }
+
+  claim if succeeds and @passage_waypoints(from, to, limit, parts) returns full {
+    every i in 1..parts {
+      is_close(result[i], full[i], decimals)
+        and is_nearest_within(result[i], full[i], limit, decimals)
+    }
+  }
+
   places = Decimals.of(decimals) else fail BadDecimals { decimals }
   var points = @passage_waypoints(from, to, limit, parts)
   for i in 1..parts { points[i] = round_within(points[i], limit, places) }
@@ -43,6 +79,10 @@ pub fn Globe.rounded_passage_waypoints(
 
 // The point is within the limit, so at least one of the two latitudes that it's between is too.
 fn round_within(point: Point, limit: Limit, decimals: Decimals) -> Point {
+  proved require -half_turn <= point.longitude < half_turn, not is_beyond(point.latitude, limit)
+  claim not is_beyond(result.latitude, limit)
+  claim is_close(result, point, decimals), is_nearest_within(result, point, limit, decimals)
+
   nearest = round_point(point, decimals)
   if limit.allows(nearest.latitude) { return nearest }
 
@@ -55,6 +95,9 @@ fn round_within(point: Point, limit: Limit, decimals: Decimals) -> Point {
 }
 
 fn round_point(point: Point, decimals: Decimals) -> Point {
+  proved require -half_turn <= point.longitude < half_turn
+  claim is_close(result, point, decimals), is_nearest(result, point, decimals)
+
   longitude = round_angle(point.longitude, decimals)
   Point {
     latitude: round_angle(point.latitude, decimals),
@@ -64,9 +107,52 @@ fn round_point(point: Point, decimals: Decimals) -> Point {
 
 // Rounds to the nearest value, and a tie upward.
 fn round_angle(angle: Int, decimals: Decimals) -> Int {
+  proved require -half_turn <= angle <= half_turn
+
   unit = last_place(decimals)
   (angle + unit / 2).floor_div(unit) * unit
 }
 
 // Returns what one in the last decimal is worth, in nanodegrees.
-fn last_place(decimals: Decimals) -> Int { 10.pow(9 - decimals) }
+table last_place(decimals: Decimals) -> Int {
+  0 => 1_000_000_000
+  1 => 100_000_000
+  2 => 10_000_000
+  3 => 1_000_000
+  4 => 100_000
+  5 => 10_000
+  6 => 1_000
+  7 => 100
+  8 => 10
+  9 => 1
+}
+
+// Says that a point has no more than this many decimals, and is less than one in the last of them
+// from the full waypoint, apart from a whole turn.
+spec fn is_close(point: Point, full: Point, decimals: Decimals) -> Bool {
+  unit = 10.pow(9 - decimals)
+  eastward = point.longitude - full.longitude
+  point.latitude % unit == 0
+    and point.longitude % unit == 0
+    and -180 * degree <= point.longitude < 180 * degree
+    and -unit < point.latitude - full.latitude < unit
+    and (-unit < eastward < unit or -unit < eastward + 360 * degree < unit)
+}
+
+spec fn nearest_to(angle: Int, decimals: Decimals) -> Int {
+  unit = 10.pow(9 - decimals)
+  excess = angle.floor_mod(unit)
+  if 2 * excess < unit { angle - excess } else { angle - excess + unit }
+}
+
+spec fn is_nearest(point: Point, full: Point, decimals: Decimals) -> Bool {
+  point.latitude == nearest_to(full.latitude, decimals)
+    and (point.longitude - nearest_to(full.longitude, decimals)) % (360 * degree) == 0
+}
+
+// Says the same, but lets off the latitude if the nearest is beyond the limit.
+spec fn is_nearest_within(point: Point, full: Point, limit: Limit, decimals: Decimals) -> Bool {
+  latitude = nearest_to(full.latitude, decimals)
+  (point.latitude == latitude or is_beyond(latitude, limit))
+    and (point.longitude - nearest_to(full.longitude, decimals)) % (360 * degree) == 0
+}
