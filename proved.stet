@@ -237,3 +237,24 @@ pub proof fn shift_moves_passage_waypoints(
     )
   }
 }
+
+pub proof fn nine_decimals_changes_nothing(
+  planet: Globe,
+  a: Point,
+  b: Point,
+  limit: Limit,
+  parts: Parts,
+  i: Int,
+) {
+  require 0 <= i <= parts
+
+  claim if planet.rounded_waypoints(a, b, parts, 9) returns rounded
+      and planet.waypoints(a, b, parts) returns full {
+    rounded[i] == full[i]
+  }
+
+  claim if planet.rounded_passage_waypoints(a, b, limit, parts, 9) returns rounded
+      and planet.passage_waypoints(a, b, limit, parts) returns full {
+    rounded[i] == full[i]
+  }
+}

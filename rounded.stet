@@ -21,7 +21,7 @@ pub fn Globe.rounded_waypoints(
 ) -> List<Point> fails BadDecimals | Unsettled {
   claim terminates
   claim (fails BadDecimals) == (decimals < 0 or decimals > 9)
-  claim if fails Unsettled(_) { not @finds_waypoints(from, to, parts) }
+  claim if 0 <= decimals <= 9 and @waypoints(from, to, parts) returns _ { succeeds }
   claim if succeeds {
     result.size == parts + 1 and result[0] == from and result[parts] == to
   }
@@ -50,6 +50,7 @@ pub fn Globe.rounded_passage_waypoints(
 ) -> List<Point> fails BadDecimals | BeyondLimit | Unsettled {
   claim terminates
   claim (fails BadDecimals) == (decimals < 0 or decimals > 9)
+  claim if 0 <= decimals <= 9 and @passage_waypoints(from, to, limit, parts) returns _ { succeeds }
   claim if 0 <= decimals <= 9 {
     (fails BeyondLimit.start) == is_beyond(from.latitude, limit)
       and (fails BeyondLimit.end)

@@ -105,3 +105,19 @@ test "a passage refuses bad decimals first, and then an end that's beyond the li
   expect pacific(30 * degree, 2) fails :start
   expect pacific(40 * degree, 2) fails :end
 }
+
+test "the way back has the same waypoints, and a shift with no more decimals moves them by as much" {
+  decimals = each(0..10)
+  limit = Limit(:north, each(50 * degree - 1, 60 * degree))
+  points = pacific(limit.latitude, decimals)
+  expect earth.rounded_passage_waypoints(juan_de_fuca, japan, limit, 4, decimals)
+    == points.reversed()
+
+  shift = 400 * degree + 10.pow(9 - decimals)
+  from = Point { ..japan, longitude: japan.longitude + shift }
+  to = Point { ..juan_de_fuca, longitude: juan_de_fuca.longitude + shift }
+  for i, shifted in earth.rounded_passage_waypoints(from, to, limit, 4, decimals) {
+    expect shifted.latitude == points[i].latitude
+    expect (shifted.longitude - points[i].longitude - shift) % (360 * degree) == 0
+  }
+}
