@@ -41,6 +41,14 @@ fn main() {
     bench.time("100 passage waypoints", northern, ((from, to)) => {
       earth.passage_waypoints(from, to, limit, 101)
     })
+
+    bench.time("100 rounded waypoints", anywhere, ((from, to)) => {
+      earth.rounded_waypoints(from, to, 101, 4)
+    })
+
+    bench.time("100 rounded passage waypoints", northern, ((from, to)) => {
+      earth.rounded_passage_waypoints(from, to, limit, 101, 4)
+    })
   })
 
   Console.print(report.text())
