@@ -48,6 +48,15 @@ fn main() {
 
 If the leg's reach is within the limit, the passage is that leg, and has no stretches. Otherwise it has three. It takes the shortest path that joins the limit heading due east or west, runs along the limit, and leaves it in the same manner. **Between nearly opposite points, a way around the other pole may be shorter,** but a passage keeps to its three stretches all the same.
 
+For a chart plotter or a written plan, ask for waypoints to fewer decimals of a degree, so that everyone rounds them alike. They're still in nanodegrees:
+
+```stet
+points = earth.rounded_waypoints(bishop_rock, ambrose_light, 4, decimals: 2)
+Console.print("{points[1].latitude}, {points[1].longitude}")  // 51600000000, -24760000000
+```
+
+The ends stay as you gave them. The other points are rounded to the nearest value, and a tie goes north or east. So they lie on the path, evenly spaced, only as nearly as their decimals allow, and may be outside its reach. **A passage's waypoints still keep to its limit:** with a northern limit of 49.6° and no decimals, those on the run are at 49°, not 50°.
+
 | Call | What it does | Time on Earth |
 |-|-|-|
 | `earth` | WGS 84, with its polar radius rounded to a whole millimeter. | |
@@ -60,6 +69,8 @@ If the leg's reach is within the limit, the passage is that leg, and has no stre
 | `Limit(side, latitude)` | Makes a limit, whose side is `:north` or `:south`. A passage may touch it. It fails if the latitude is past a pole. | |
 | `earth.passage(from, to, limit)` | Returns the passage's length and headings. If it has stretches, they give the points where it `joins` and `leaves` the limit, and `first_mm`, `run_mm` and `last_mm`. If an end is beyond the limit, it fails with `BeyondLimit.start` or else `BeyondLimit.end`. | 5 µs with stretches |
 | `earth.passage_waypoints(from, to, limit, parts)` | Cuts the passage into parts of equal length as sailed. It's otherwise like `waypoints`, and refuses the same ends as `passage`. | 0.5 µs a point |
+| `earth.rounded_waypoints(from, to, parts, decimals)` | Returns `waypoints` to 0 to 9 decimals. It fails with `BadDecimals` for any other number. | as `waypoints` |
+| `earth.rounded_passage_waypoints(from, to, limit, parts, decimals)` | Does the same for `passage_waypoints`. A latitude whose nearest value is beyond the limit is rounded the other way, even if the passage is its leg. | as `passage_waypoints` |
 
 Answers are rounded to the nearest millimeter or nanodegree, apart from near ties and the longitude of a waypoint or a turning point right beside a pole. A passage's stretches are rounded so that they add up. The calls on `earth` fail with `Unsettled` if a search doesn't settle or a passage fails the checks below, though no input is known to cause that. NOTES.md says what happens at the poles, and when two paths are equally short.
 
@@ -90,6 +101,13 @@ For a reach and a passage:
 - `passage_waypoints` returns `parts + 1` points, from `from` to `to`. Those on the run have exactly the limit's latitude. Turning points, and waypoints between the ends, have longitudes from -180° up to, but not including, 180°.
 - `reach`, `passage` and `passage_waypoints` always end, and the first two never allocate.
 
+What's said above of waypoints is about the full ones, with nine decimals. For `rounded_waypoints` and `rounded_passage_waypoints`:
+- They refuse just the numbers of decimals that aren't from 0 to 9. Otherwise they succeed whenever the full call does, and a passage refuses the same ends. They always end.
+- They return `parts + 1` points, with the ends as they were given.
+- Between the ends, each latitude and longitude has no more decimals than were asked for, and differs from the full one by less than one in the last of them, apart from a whole turn. Nine decimals gives the full waypoints exactly.
+- Each is the nearest such value, with a tie going north or east, unless that's a latitude beyond the limit. Longitudes are from -180° up to, but not including, 180°.
+- Rounding never takes a passage's waypoint beyond its limit.
+
 What's said of answers is about calls that don't fail with `Unsettled`. No proof says that an answer is right.
 
 ## What's checked on every call
@@ -102,4 +120,5 @@ A reach and a passage come from the same search for the path. A passage's stretc
 - **Reaches and passages are right.** For 300 passages, most of them hard, the reach, lengths, headings, turning points and waypoints match a 320-bit reference in the same way. The simulated ship sails each stretch too. Which way a passage goes, how its stretches are rounded, and that an end on the limit has a stretch of zero, are only tested.
 - **Every search settles, and every passage passes its checks,** on 100,000 hard legs and limits over globes of all sizes and shapes (test/sweep.stet).
 - **Every machine gives the same digits.** tests/digits.tests pins those of 5,000 legs, cut into 1 to 1,001 parts, on ten globes from the smallest to the largest and from a sphere to the flattest. It also pins 1,500 reaches and passages on five of those globes. It has passed on x86-64, as JavaScript and as Wasm.
+- **Rounded waypoints** are the same on the way back, and a shift with no more decimals than they have moves them by as much. That's tested on one crossing, with and without stretches, to each number of decimals.
 - **Straight across a pole,** the way back has the opposite headings, and the halfway point is the pole.
