@@ -81,6 +81,8 @@ demo/main.stet plans a passage between two points that you give in degrees, with
     tmp/passage 34.9 140 48.5 -124.8 north 50
 
 ## What's proved
+These rules are about the answers that calls return. **No proof says that an answer is right,** or that a call won't fail with `Unsettled`. Both are only tested.
+
 - **No call panics,** on any globe and between any points, unless memory runs out. So nothing overflows, and every latitude and heading that's returned is in range.
 - `Globe`, `Point` and `Limit` accept just the numbers that the table above says.
 - A leg has exactly the same length in both directions, and `leg` and `distance_mm` agree on it.
@@ -92,11 +94,11 @@ demo/main.stet plans a passage between two points that you give in degrees, with
 - `distance_mm`, `leg` and `waypoints` always end, and only fail if one of their searches doesn't settle. The first two never allocate.
 
 For a reach and a passage:
-- A reach takes in both ends. It's the same in both directions, and after a shift.
+- A reach takes in both ends, and is the same in both directions and after a shift. That it takes in the path between the ends is only tested.
 - `passage` and `passage_waypoints` refuse just the ends that are beyond the limit, and name the start if both are.
 - If the reach is within the limit, the passage has the leg's length, headings and waypoints, and no stretches. Otherwise it has three, which add up to its length, and none is negative. Its turning points are on the limit.
 - No passage is shorter than its leg. The code sees to that by taking the leg's length if its own would round lower.
-- A passage has exactly the same length in both directions. Unless its ends have equal latitudes and are 180° apart, the way back has the opposite headings, and the same stretches, turning points and waypoints in reverse. The exceptions for a leg apply too.
+- A passage has exactly the same length in both directions. If it has stretches, the way back has the opposite headings, and the same stretches, turning points and waypoints in reverse. That leaves out ends that have equal latitudes and are 180° apart.
 - Shifting both longitudes equally shifts a passage's turning points and waypoints by as much, and changes nothing else.
 - `passage_waypoints` returns `parts + 1` points, from `from` to `to`. Those on the run have exactly the limit's latitude. Turning points, and waypoints between the ends, have longitudes from -180° up to, but not including, 180°.
 - `reach`, `passage` and `passage_waypoints` always end, and the first two never allocate.
@@ -104,21 +106,22 @@ For a reach and a passage:
 What's said above of waypoints is about the full ones, with nine decimals. For `rounded_waypoints` and `rounded_passage_waypoints`:
 - They refuse just the numbers of decimals that aren't from 0 to 9. Otherwise they succeed whenever the full call does, and a passage refuses the same ends. They always end.
 - They return `parts + 1` points, with the ends as they were given.
-- Between the ends, each latitude and longitude has no more decimals than were asked for, and differs from the full one by less than one in the last of them, apart from a whole turn. Nine decimals gives the full waypoints exactly.
-- Each is the nearest such value, with a tie going north or east, unless that's a latitude beyond the limit. Longitudes are from -180° up to, but not including, 180°.
-- Rounding never takes a passage's waypoint beyond its limit.
-
-What's said of answers is about calls that don't fail with `Unsettled`. No proof says that an answer is right.
+- Between the ends, each point is the full waypoint, rounded to the nearest value with that many decimals. A tie goes north or east, and a longitude of 180° is given as -180°. Nine decimals gives the full waypoints exactly.
+- Rounding never takes a passage's waypoint beyond its limit. If the nearest latitude is beyond it, that one is rounded the other way, so it moves by less than one in the last decimal.
 
 ## What's checked on every call
-An iteration that hasn't settled is never returned. There's a search for the path, and one more for each waypoint. Each works out how far its answer misses, and fails unless that's within 2^-51 radians, or 3 nanometers on Earth. It's proved that no length or waypoint is returned without those checks, and that a waypoint's check is of the length along the path to that very place, before rounding. That the path's search works out its miss correctly, and that the series measure lengths and longitudes correctly, is only tested.
+An iteration that hasn't settled is never returned. There's a search for the path, and one more for each waypoint. Each works out how far its answer misses, and fails unless that's within 2^-51 radians, or 3 nanometers on Earth.
+
+It's proved that no length or full waypoint is returned without those checks, and that a waypoint's check measures the path to that very place, before rounding. The two rounded calls fail whenever the full call does, but that isn't proved. That the path's search works out its miss correctly, and that the series measure lengths and longitudes correctly, is only tested.
 
 A reach and a passage come from the same search for the path. A passage's stretches take no search, but it fails unless they fit between its ends. Its waypoints off the run are searched for and checked as a leg's are. **No waypoint is beyond the limit:** `passage_waypoints` checks them all, and fails if one is. That no input fails these checks is only tested.
+
+That check covers just the waypoints. **The shortest path from one waypoint to the next may pass the limit,** since a passage curves along it. Between the waypoints of the example from Japan, it does so by 56 km.
 
 ## What's only tested
 - **The answers are right.** The lengths, headings and waypoints of 500 legs, most of them hard, are the nearest whole numbers to a 320-bit reference's, apart from near ties and longitudes right beside a pole. A simulated ship that sails at the start heading passes each waypoint on time, and no random detour is shorter. Just past where the equator stops being the shortest path, headings match a closed formula.
 - **Reaches and passages are right.** For 300 passages, most of them hard, the reach, lengths, headings, turning points and waypoints match a 320-bit reference in the same way. The simulated ship sails each stretch too. Which way a passage goes, how its stretches are rounded, and that an end on the limit has a stretch of zero, are only tested.
 - **Every search settles, and every passage passes its checks,** on 100,000 hard legs and limits over globes of all sizes and shapes (test/sweep.stet).
 - **Every machine gives the same digits.** tests/digits.tests pins those of 5,000 legs, cut into 1 to 1,001 parts, on ten globes from the smallest to the largest and from a sphere to the flattest. It also pins 1,500 reaches and passages on five of those globes. It has passed on x86-64, as JavaScript and as Wasm.
-- **Rounded waypoints** are the same on the way back, and a shift with no more decimals than they have moves them by as much. That's tested on one crossing, with and without stretches, to each number of decimals.
+- **Rounded waypoints** are the same on the way back wherever the full ones are. A shift of both longitudes moves them by as much, if it has no more decimals than they do. That's tested on one crossing, with and without stretches, to each number of decimals.
 - **Straight across a pole,** the way back has the opposite headings, and the halfway point is the pole.
