@@ -1,33 +1,23 @@
 # Notes
 
-## Open questions about the spec
-- **May rounding to fewer decimals take a waypoint past its limit?** The ticket asks for the nearest value, but with a northern limit of 49.6° and no decimals, that's 50°. Rule 10 outranks it, so such a latitude is rounded the other way, to 49°.
-- **Is that so even if the passage is its leg?** Rules 10 and 11 can't both hold there. The leg from (49.873, -6.445) to (40.45, -73.8) keeps south of 51.7°, but the ticket gives it a waypoint at 52°. With that limit, the passage has 51°, since keeping to the limit is safer than matching the leg.
-
 ## Rules that must always hold
-1. A leg has exactly the same length in both directions.
-2. Shifting both longitudes equally never changes a leg.
+1. The way back has exactly the same length and reach, for a leg or a passage. It has the opposite headings, and the same waypoints, turning points and stretches in reverse, to the last digit, apart from the cases under Other rules.
+2. Shifting both longitudes equally never changes a leg, a reach or a passage, apart from moving its points.
 3. Identical points are zero apart, even at the poles.
 4. An iteration that hasn't settled is never returned as an answer.
-5. Every pair of points gets the shortest path, to the millimeter, even when they're nearly opposite.
+5. Every pair of points gets the shortest path, to the millimeter, even when they're nearly opposite, and a reach is that path's. A passage is the shortest way within its limit, but keeps to its three stretches even where a way around the other pole is shorter.
 6. Every machine gives the same digits.
-7. Waypoints lie on the leg and are evenly spaced, from its start to its end, as nearly as their decimals allow.
-8. The way back has the opposite headings and the same waypoints, to the last digit, apart from the cases under Other rules.
-9. No call panics, on any arguments that its types allow, unless memory runs out.
-10. No waypoint or turning point of a passage is beyond its limit, and no passage is shorter than its leg.
-11. A passage whose leg's reach, as reported, is within the limit is that leg, to the last digit. Only where the leg's waypoint, to fewer decimals, is beyond the limit does rule 10 come first.
-12. A passage's three stretches add up to its length exactly, and none is negative.
-13. Rules 1 to 9 hold for a reach and a passage too, and the way back has the same turning points and stretches in reverse. But a passage keeps to its three stretches even where a way around the other pole is shorter.
-14. Waypoints can be had to 0 to 9 decimals of a degree. Between the ends, each latitude and longitude has no more decimals than were asked for, and differs from the full one by less than one in the last of them, apart from a whole turn. So nine decimals gives the full waypoints exactly.
+7. Waypoints lie on the leg or passage and are evenly spaced, from its start to its end, as nearly as their decimals allow. They can be had to 0 to 9 decimals of a degree. Between the ends, each latitude and longitude has no more decimals than were asked for, and differs from the full one by less than one in the last of them, apart from a whole turn. So nine decimals gives the full waypoints exactly.
+8. No call panics, on any arguments that its types allow, unless memory runs out.
+9. No waypoint or turning point of a passage is beyond its limit. So a latitude whose nearest value is beyond the limit is rounded the other way, even if the passage is its leg.
+10. No passage is shorter than its leg. If the leg's reach, as reported, is within the limit, the passage is that leg to the last digit, apart from the rounding in rule 9.
+11. A passage's three stretches add up to its length exactly, and none is negative.
 
 ## Other rules
-- Between identical points, both headings are 0, and the waypoints between the ends repeat that place.
+- Between identical points, the waypoints between the ends repeat that place.
 - A heading at a pole is the one just short of the pole, on the meridian that the point was given with.
-- When two paths are equally short, both directions take the northern one. So exactly opposite points are joined over the north pole.
+- When two paths are equally short, both directions take the northern one, even if only the southern one keeps a passage's limit. So exactly opposite points are joined over the north pole.
 - From pole to pole, the path follows the meridian that the south pole was given with.
-- The first and last waypoints are the points as they were given, whatever the decimals. The others have longitudes from -180° up to 180°, so one that rounds to 180° is given as -180°.
-- To fewer decimals, a waypoint is the full one rounded to the nearest value, and a tie goes north or east. A latitude that would then be beyond a passage's limit is rounded the other way. Neighbors that round to the same place are all kept.
-- A shift of both longitudes moves the waypoints by exactly as much only if it has no more decimals than they do.
 - A number of decimals that isn't from 0 to 9 is refused first, even if an end is beyond the limit or there's only one part.
 - Two kinds of leg have a waypoint at a pole that may get another longitude on the way back: one between equal latitudes that are exactly 180° apart, and one from a pole to itself. For ends that are 180° apart, rule 2 forces that, since the way back is the same leg shifted by 180°.
 - A passage with stretches goes east or west, whichever crosses less longitude. Ends that are exactly 180° apart are joined eastward from the southern one. If their latitudes are equal too, it's eastward from the start, so the way back goes around the other side, with other headings and points.
@@ -36,5 +26,4 @@
 - Beside a pole, a waypoint or a turning point is only right on the ground, to within a few nanometers on Earth beyond its rounding. Its longitude may be a nanodegree off at 100 m from the pole, and 100,000 off at half a millimeter.
 - The number of parts has no limit but memory, at 16 bytes a waypoint.
 - An answer that's all but halfway between two whole numbers may round either way, but the same way on every machine and in both directions. A reach then rounds outward, so that it takes in every full waypoint, and a passage's length rounds up if its leg's did.
-- A reach is the path's, so a waypoint to fewer decimals may be outside it.
 - Just where one shortest path parts into two, a heading, a waypoint or a reach may be a further tenth of a nanodegree off, beyond its rounding.
