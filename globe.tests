@@ -1,6 +1,4 @@
-fn at(latitude: Int, longitude: Int) -> Point {
-  Point { latitude: latitude * degree, longitude: longitude * degree }
-}
+import ./tests/places { Degrees, at }
 
 fn leg_of(length_mm: Int, start_heading: Int, final_heading: Int) -> Leg {
   Leg { length_mm, start_heading: start_heading * degree, final_heading: final_heading * degree }
@@ -35,7 +33,7 @@ test "a heading at a pole is the one just short of it, on the meridian that it w
 }
 
 test "exactly opposite points are joined over the north pole" {
-  latitude = each(0, 1, -45, 89)
+  latitude: Degrees = each(0, 1, -45, 89)
   expect earth.leg(at(latitude, 10), at(-latitude, -170)) == leg_of(2 * quarter_meridian, 0, 180)
 }
 
@@ -125,10 +123,10 @@ test "waypoints along a meridian are spaced by length, and not by latitude" {
 
 test "waypoints pass over a pole" {
   sphere = Globe(1_000_000, 1_000_000)
-  side = each(1, -1)
+  side: Degrees = each(1, -1)
   points = sphere.waypoints(at(side * 70, 10), at(side * 70, -170), 4)
   expect points[1] == at(side * 80, 10) and points[3] == at(side * 80, -170)
-  expect points[2].latitude == side * 90 * degree
+  expect points[2].latitude == (side * 90).units
 }
 
 // On this leg the arithmetic lands on the axis itself, where a place has no direction to measure.

@@ -1,6 +1,5 @@
 import globe { BadLatitude, Globe, Limit, Passage, Point, Stretches, degree, earth }
-
-fn at(latitude: Int, longitude: Int) -> Point { Point(latitude * degree, longitude * degree) }
+import ./places { Degrees, at, fremantle, good_hope, japan, juan_de_fuca }
 
 fn north(degrees: Int) -> Limit { Limit(:north, degrees * degree) }
 
@@ -18,9 +17,6 @@ fn expect_leg(from: Point, to: Point, limit: Limit) {
     == Passage { length_mm, start_heading, final_heading, stretches: none }
   expect earth.passage_waypoints(from, to, limit, 7) == earth.waypoints(from, to, 7)
 }
-
-const japan = Point { latitude: 34_900_000_000, longitude: 140 * degree }
-const juan_de_fuca = Point { latitude: 48_500_000_000, longitude: -124_800_000_000 }
 
 expect Limit(:north, 90 * degree + 1) fails BadLatitude { latitude: 90_000_000_001 }
 expect Limit(:south, Int.min_value()) fails BadLatitude { .. }
@@ -65,9 +61,6 @@ test "a passage south of the Aleutians" {
   expect back.start_heading == 284_033_512_761 and back.final_heading == 231_667_551_217
 }
 
-const fremantle = Point { latitude: -32 * degree, longitude: 115_500_000_000 }
-const good_hope = Point { latitude: -34_500_000_000, longitude: 18_500_000_000 }
-
 test "a passage westward, with a southern limit" {
   expect earth.passage(fremantle, good_hope, south(-40)) == Passage {
     length_mm: 8_703_697_603,
@@ -107,12 +100,12 @@ test "ends that are 180 degrees apart are joined eastward from the southern one"
 }
 
 test "with equal latitudes too, they're joined eastward from the start" {
-  side = each(1, -1)
+  side: Degrees = each(1, -1)
   limit = if side > 0 { north(75) } else { south(-75) }
   expect stretches_of(earth.passage(at(side * 60, 0), at(side * 60, 180), limit)).joins
-    == Point(side * 75 * degree, 62_324_991_783)
+    == Point(limit.latitude, 62_324_991_783)
   expect stretches_of(earth.passage(at(side * 60, 180), at(side * 60, 0), limit)).joins
-    == Point(side * 75 * degree, 62_324_991_783 - 180 * degree)
+    == Point(limit.latitude, 62_324_991_783 - 180 * degree)
 }
 
 test "opposite points keep to three stretches, though the way over the south pole is shorter" {

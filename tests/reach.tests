@@ -1,5 +1,6 @@
 import globe { Globe, Point, Reach, degree, earth }
 import random
+import ./places { fremantle, good_hope, japan, juan_de_fuca }
 import ./voyages { Voyage }
 
 // Takes degrees, and returns the reach in nanodegrees.
@@ -24,9 +25,9 @@ test reach {
 }
 
 test "the reach of three ocean crossings" {
-  expect earth.reach(Point(34_900_000_000, 140 * degree), Point(48_500_000_000, -124_800_000_000))
+  expect earth.reach(japan, juan_de_fuca)
     == Reach { southernmost: 34_900_000_000, northernmost: 54_235_148_785 }
-  expect earth.reach(Point(-32 * degree, 115_500_000_000), Point(-34_500_000_000, 18_500_000_000))
+  expect earth.reach(fremantle, good_hope)
     == Reach { southernmost: -44_793_259_932, northernmost: -32 * degree }
   expect earth.reach(Point(0, 0), Point(0, 179_800_000_000))
     == Reach { southernmost: 0, northernmost: 70_691_499_720 }

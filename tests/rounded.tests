@@ -1,12 +1,5 @@
 import globe { BadDecimals, Limit, Point, degree, earth }
-
-// Makes a point from degrees.
-fn at(latitude: F64, longitude: F64) -> Point {
-  Point(Int((latitude * 1e9).round()), Int((longitude * 1e9).round()))
-}
-
-const bishop_rock = Point { latitude: 49_873_000_000, longitude: -6_445_000_000 }
-const ambrose_light = Point { latitude: 40_450_000_000, longitude: -73_800_000_000 }
+import ./places { ambrose_light, at, bishop_rock, fremantle, good_hope, japan, juan_de_fuca }
 
 fn atlantic(decimals: Int) -> List<Point> {
   earth.rounded_waypoints(bishop_rock, ambrose_light, 4, decimals)
@@ -18,8 +11,7 @@ fn halfway(from: Point, to: Point, decimals: Int) -> Point {
 
 test "a leg's waypoints are rounded, and its ends are left alone" {
   expect atlantic(4)[1..4] == [at(51.5985, -24.7611), at(50.3678, -43.2739), at(46.4343, -59.9083)]
-  expect atlantic(0)
-    == [bishop_rock, at(52.0, -25.0), at(50.0, -43.0), at(46.0, -60.0), ambrose_light]
+  expect atlantic(0) == [bishop_rock, at(52, -25), at(50, -43), at(46, -60), ambrose_light]
 }
 
 test "nine decimals gives the full waypoints" {
@@ -41,16 +33,16 @@ expect atlantic(10) fails BadDecimals { decimals: 10 }
 expect "{BadDecimals { decimals: -1 }}" == "a waypoint can have 0 to 9 decimals, not -1"
 
 test "a tie goes north or east" {
-  expect halfway(at(0.0, 0.0), at(0.0, 3.0), 0) == at(0.0, 2.0)
-  expect halfway(at(0.0, 0.0), at(0.0, -3.0), 0) == at(0.0, -1.0)
+  expect halfway(at(0, 0), at(0, 3), 0) == at(0, 2)
+  expect halfway(at(0, 0), at(0, -3), 0) == at(0, -1)
   expect halfway(at(-10.25, 20.25), at(-10.25, 20.25), 1) == at(-10.2, 20.3)
   expect halfway(Point(5, -5), Point(5, -5), 8) == Point(10, 0)
   expect halfway(Point(4, -6), Point(4, -6), 8) == Point(0, -10)
 }
 
 test "a longitude that rounds to 180 degrees is given as -180" {
-  expect earth.rounded_waypoints(at(0.0, 179.0), at(0.0, 180.92), 2, 1)
-    == [at(0.0, 179.0), at(0.0, -180.0), at(0.0, 180.92)]
+  expect earth.rounded_waypoints(at(0, 179), at(0, 180.92), 2, 1)
+    == [at(0, 179), at(0, -180), at(0, 180.92)]
 }
 
 test "a latitude may round to a pole" {
@@ -60,26 +52,22 @@ test "a latitude may round to a pole" {
 
 test "neighbors that round to the same place are all kept" {
   expect earth.rounded_waypoints(at(1.1, 2.1), at(1.2, 2.2), 3, 0)
-    == [at(1.1, 2.1), at(1.0, 2.0), at(1.0, 2.0), at(1.2, 2.2)]
+    == [at(1.1, 2.1), at(1, 2), at(1, 2), at(1.2, 2.2)]
 }
-
-const japan = Point { latitude: 34_900_000_000, longitude: 140 * degree }
-const juan_de_fuca = Point { latitude: 48_500_000_000, longitude: -124_800_000_000 }
 
 fn pacific(limit: Int, decimals: Int) -> List<Point> {
   earth.rounded_passage_waypoints(japan, juan_de_fuca, Limit(:north, limit), 4, decimals)
 }
 
 fn indian(limit: Int, decimals: Int) -> List<Point> {
-  (from, to) = (at(-32.0, 115.5), at(-34.5, 18.5))
-  earth.rounded_passage_waypoints(from, to, Limit(:south, limit), 4, decimals)
+  earth.rounded_passage_waypoints(fremantle, good_hope, Limit(:south, limit), 4, decimals)
 }
 
 test "a passage's waypoints are rounded, and may touch the limit" {
   expect pacific(50 * degree, 2)
-    == [japan, at(44.17, 158.72), at(49.42, -177.42), at(50.0, -150.97), juan_de_fuca]
+    == [japan, at(44.17, 158.72), at(49.42, -177.42), at(50, -150.97), juan_de_fuca]
   expect indian(-40 * degree, 3)[1..4]
-    == [at(-38.402, 92.835), at(-40.0, 67.649), at(-39.455, 42.227)]
+    == [at(-38.402, 92.835), at(-40, 67.649), at(-39.455, 42.227)]
 }
 
 test "a latitude is never rounded past the limit" {
@@ -94,7 +82,7 @@ test "the limit comes first even if the passage is its leg" {
   limit = Limit(:north, 51_700_000_000)
   expect earth.passage(bishop_rock, ambrose_light, limit).stretches is none
   expect earth.rounded_passage_waypoints(bishop_rock, ambrose_light, limit, 4, 0)
-    == [bishop_rock, at(51.0, -25.0), at(50.0, -43.0), at(46.0, -60.0), ambrose_light]
+    == [bishop_rock, at(51, -25), at(50, -43), at(46, -60), ambrose_light]
 
   touched = Limit(:north, 52 * degree)
   expect earth.rounded_passage_waypoints(bishop_rock, ambrose_light, touched, 4, 0) == atlantic(0)
