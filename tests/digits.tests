@@ -7,6 +7,10 @@ import globe { Globe, Point, degree }
 import random
 import ./voyages { Voyage }
 
+fn mix(edit digest: Int, numbers: [Int]) {
+  for n in numbers { digest = digest *% 1_000_003 +% n }
+}
+
 test "every machine gives the same digits on Earth" {
   var rng = random.new(1), digest = 0
   for i in 0..2_000 {
@@ -19,15 +23,8 @@ test "every machine gives the same digits on Earth" {
     to = if i % 4 == 0 { nearly_opposite } else { other }
     leg = globe.earth.leg(from, to)
     third = globe.earth.waypoints(from, to, 3)[1]
-    for n in [
-      leg.length_mm,
-      leg.start_heading,
-      leg.final_heading,
-      third.latitude,
-      third.longitude,
-    ] {
-      digest = digest *% 1_000_003 +% n
-    }
+    mix(edit digest, [leg.length_mm, leg.start_heading, leg.final_heading])
+    mix(edit digest, [third.latitude, third.longitude])
   }
 
   expect digest == 1_222_220_372_855_501_199
@@ -71,7 +68,7 @@ fn digest_of(equatorial_radius_mm: Int, polar_radius_mm: Int) -> Int {
   var rng = random.new(2), digest = 0
   for i in 0..300 {
     parts = if i < 2 { 1_000 + i } else { 1 + i % 12 }
-    for n in answers(draw(edit rng, planet), parts) { digest = digest *% 1_000_003 +% n }
+    mix(edit digest, answers(draw(edit rng, planet), parts))
   }
 
   digest
@@ -109,7 +106,7 @@ fn passage_digest_of(equatorial_radius_mm: Int, polar_radius_mm: Int) -> Int {
     }
 
     for point in points { numbers.extend([point.latitude, point.longitude]) }
-    for n in numbers { digest = digest *% 1_000_003 +% n }
+    mix(edit digest, numbers)
   }
 
   digest

@@ -1,5 +1,7 @@
 import globe { BadDecimals, Limit, Point, degree, earth }
 import ./places { ambrose_light, at, bishop_rock, fremantle, good_hope, japan, juan_de_fuca }
+import ./shifts { expect_shifted, shift_east }
+import ./voyages { Voyage }
 
 fn atlantic(decimals: Int) -> List<Point> {
   earth.rounded_waypoints(bishop_rock, ambrose_light, 4, decimals)
@@ -102,10 +104,7 @@ test "the way back has the same waypoints, and a shift with no more decimals mov
     == points.reversed()
 
   shift = 400 * degree + 10.pow(9 - decimals)
-  from = Point { ..japan, longitude: japan.longitude + shift }
-  to = Point { ..juan_de_fuca, longitude: juan_de_fuca.longitude + shift }
-  for i, shifted in earth.rounded_passage_waypoints(from, to, limit, 4, decimals) {
-    expect shifted.latitude == points[i].latitude
-    expect (shifted.longitude - points[i].longitude - shift) % (360 * degree) == 0
-  }
+  voyage = Voyage { planet: earth, from: japan, to: juan_de_fuca }
+  Voyage { from, to, .. } = shift_east(voyage, shift)
+  expect_shifted(points, earth.rounded_passage_waypoints(from, to, limit, 4, decimals), shift)
 }

@@ -1,6 +1,7 @@
 // The rules in NOTES.md, tried on hard legs and on globes of every size and shape.
 import globe { Leg, Limit, Passage, Point, Stretches, degree }
 import random
+import ./shifts { expect_shifted, shift_east }
 import ./voyages { Voyage }
 
 fn draw(edit rng: random.Rng) -> Voyage {
@@ -46,18 +47,15 @@ test "the way back has the same waypoints" (seed: u64) {
 
 test "shifting both longitudes shifts the waypoints, and changes nothing else" (seed: u64) {
   var rng = random.new(seed)
-  Voyage { planet, from, to } = draw(edit rng)
+  voyage = draw(edit rng)
+  Voyage { planet, from, to } = voyage
   shift = rng.below(1 << 62) - (1 << 61)
-  shifted_from = Point { ..from, longitude: from.longitude + shift }
-  shifted_to = Point { ..to, longitude: to.longitude + shift }
-  expect planet.leg(shifted_from, shifted_to) == planet.leg(from, to)
+  shifted = shift_east(voyage, shift)
+  expect planet.leg(shifted.from, shifted.to) == planet.leg(from, to)
 
   parts = 2 + rng.below(7)
   points = planet.waypoints(from, to, parts)
-  for i, shifted in planet.waypoints(shifted_from, shifted_to, parts) {
-    expect shifted.latitude == points[i].latitude
-    expect (shifted.longitude - points[i].longitude - shift) % (360 * degree) == 0
-  }
+  expect_shifted(points, planet.waypoints(shifted.from, shifted.to, parts), shift)
 }
 
 test "no detour is shorter, apart from rounding" (seed: u64) {
@@ -166,21 +164,12 @@ test "shifting both longitudes shifts a passage's points, and changes nothing el
   Voyage { planet, from, to } = voyage
   limit = voyages.draw_limit(edit rng, voyage)
   shift = rng.below(1 << 62) - (1 << 61)
-  shifted = Voyage {
-    planet,
-    from: Point { ..from, longitude: from.longitude + shift },
-    to: Point { ..to, longitude: to.longitude + shift },
-  }
-
+  shifted = shift_east(voyage, shift)
   expect planet.reach(shifted.from, shifted.to) == planet.reach(from, to)
   expect shifted.numbers(limit) == voyage.numbers(limit)
 
   parts = 2 + rng.below(7)
-  points = voyage.points(limit, parts)
-  for i, point in shifted.points(limit, parts) {
-    expect point.latitude == points[i].latitude
-    expect (point.longitude - points[i].longitude - shift) % (360 * degree) == 0
-  }
+  expect_shifted(voyage.points(limit, parts), shifted.points(limit, parts), shift)
 }
 
 // Lists the values with this many decimals that are less than one in the last of them from an
