@@ -1,6 +1,9 @@
 // Runs 100,000 hard legs through the built package, or as many as its argument says, to show that
 // every search settles, and that every passage passes its checks. Then it cuts a long leg and a
 // long passage into as many parts.
+//
+// It's too large for an ordinary test, so it's a script, and `stet test --scripts` only looks for
+// those in test/. The ordinary tests, with their helpers and references, are in tests/.
 import globe { Limit, Point, degree, earth }
 import random
 import ../tests/voyages
@@ -12,7 +15,7 @@ fn main() -> u8 {
     radius_mm = globe.max_radius_mm >> rng.below(62)
     planet = voyages.draw_globe(edit rng, radius_mm)
     for _ in 0..100 {
-      voyage = voyages.draw(edit rng, planet)
+      voyage = voyages.draw_hard(edit rng, planet)
       _ = planet.leg(voyage.from, voyage.to)
       _ = planet.waypoints(voyage.from, voyage.to, 3)
 

@@ -1,8 +1,6 @@
 // If one of these fails on one machine alone, that machine gives other digits. If it fails after a
 // change to the package, some answer that's all but halfway between two whole numbers now rounds
 // the other way, and users who have different versions will disagree about it.
-//
-// The legs are drawn without floats, so that every machine draws the same ones.
 import globe { Globe, Point, degree }
 import random
 import ./voyages { Voyage }
@@ -30,7 +28,8 @@ test "every machine gives the same digits on Earth" {
   expect digest == 1_222_220_372_855_501_199
 }
 
-fn draw(edit rng: random.Rng, planet: Globe) -> Voyage {
+// Every machine has to draw the same legs, and `voyages.draw_hard` may not, since it uses floats.
+fn draw_without_floats(edit rng: random.Rng, planet: Globe) -> Voyage {
   from = voyages.draw_point(edit rng)
   nudge = voyages.draw_small(edit rng)
   (latitude, gap) = match rng.below(5) {
@@ -68,7 +67,7 @@ fn digest_of(equatorial_radius_mm: Int, polar_radius_mm: Int) -> Int {
   var rng = random.new(2), digest = 0
   for i in 0..300 {
     parts = if i < 2 { 1_000 + i } else { 1 + i % 12 }
-    mix(edit digest, answers(draw(edit rng, planet), parts))
+    mix(edit digest, answers(draw_without_floats(edit rng, planet), parts))
   }
 
   digest
@@ -93,7 +92,7 @@ fn passage_digest_of(equatorial_radius_mm: Int, polar_radius_mm: Int) -> Int {
   planet = Globe(equatorial_radius_mm, polar_radius_mm)
   var rng = random.new(3), digest = 0
   for i in 0..300 {
-    voyage = draw(edit rng, planet)
+    voyage = draw_without_floats(edit rng, planet)
     limit = voyages.draw_limit(edit rng, voyage)
     reach = planet.reach(voyage.from, voyage.to)
     passage = planet.passage(voyage.from, voyage.to, limit)

@@ -48,7 +48,7 @@ test "a reach that's a tie takes in the halfway point" {
 test "the reach takes in every waypoint, and some waypoint comes close to each side" (seed: u64) {
   var rng = random.new(seed)
   planet = voyages.draw_globe(edit rng, 6_378_137_000)
-  Voyage { from, to, .. } = voyages.draw(edit rng, planet)
+  Voyage { from, to, .. } = voyages.draw_hard(edit rng, planet)
   found = planet.reach(from, to)
   expect planet.reach(to, from) == found
 

@@ -4,18 +4,18 @@ import random
 import ./shifts { expect_shifted, shift_east }
 import ./voyages { Voyage }
 
-fn draw(edit rng: random.Rng) -> Voyage {
+fn draw_on_any_globe(edit rng: random.Rng) -> Voyage {
   radius_mm = globe.max_radius_mm >> rng.below(62)
   planet = voyages.draw_globe(edit rng, radius_mm)
   if rng.below(4) == 0 { return voyages.draw_level(edit rng, planet) }
-  voyages.draw(edit rng, planet)
+  voyages.draw_hard(edit rng, planet)
 }
 
 fn about_turn(heading: Int) -> Int { (heading + 180 * degree) % (360 * degree) }
 
 test "the way back has the same length, and the opposite headings" (seed: u64) {
   var rng = random.new(seed)
-  Voyage { planet, from, to } = draw(edit rng)
+  Voyage { planet, from, to } = draw_on_any_globe(edit rng)
   out = planet.leg(from, to)
   back = planet.leg(to, from)
   expect back.length_mm == out.length_mm == planet.distance_mm(to, from)
@@ -28,7 +28,7 @@ test "the way back has the same length, and the opposite headings" (seed: u64) {
 
 test "the way back has the same waypoints" (seed: u64) {
   var rng = random.new(seed)
-  Voyage { planet, from, to } = draw(edit rng)
+  Voyage { planet, from, to } = draw_on_any_globe(edit rng)
   parts = 1 + rng.below(8)
   back = planet.waypoints(to, from, parts).reversed()
 
@@ -47,7 +47,7 @@ test "the way back has the same waypoints" (seed: u64) {
 
 test "shifting both longitudes shifts the waypoints, and changes nothing else" (seed: u64) {
   var rng = random.new(seed)
-  voyage = draw(edit rng)
+  voyage = draw_on_any_globe(edit rng)
   Voyage { planet, from, to } = voyage
   shift = rng.below(1 << 62) - (1 << 61)
   shifted = shift_east(voyage, shift)
@@ -60,7 +60,7 @@ test "shifting both longitudes shifts the waypoints, and changes nothing else" (
 
 test "no detour is shorter, apart from rounding" (seed: u64) {
   var rng = random.new(seed)
-  Voyage { planet, from, to } = draw(edit rng)
+  Voyage { planet, from, to } = draw_on_any_globe(edit rng)
   direct = planet.distance_mm(from, to)
   for _ in 0..20 {
     stop = voyages.draw_point(edit rng)
@@ -74,7 +74,7 @@ fn is_beyond(point: Point, limit: Limit) -> Bool {
 
 test "a passage keeps within its limit, and is its leg or else no shorter" (seed: u64) {
   var rng = random.new(seed)
-  voyage = draw(edit rng)
+  voyage = draw_on_any_globe(edit rng)
   Voyage { planet, from, to } = voyage
   limit = voyages.draw_limit(edit rng, voyage)
   parts = 1 + rng.below(30)
@@ -108,7 +108,7 @@ test "a passage keeps within its limit, and is its leg or else no shorter" (seed
 
 test "a passage's way back is the same in reverse" (seed: u64) {
   var rng = random.new(seed)
-  voyage = draw(edit rng)
+  voyage = draw_on_any_globe(edit rng)
   Voyage { planet, from, to } = voyage
   limit = voyages.draw_limit(edit rng, voyage)
   out = planet.passage(from, to, limit)
@@ -160,7 +160,7 @@ fn Voyage.numbers(self, limit: Limit) -> List<Int?> {
 
 test "shifting both longitudes shifts a passage's points, and changes nothing else" (seed: u64) {
   var rng = random.new(seed)
-  voyage = draw(edit rng)
+  voyage = draw_on_any_globe(edit rng)
   Voyage { planet, from, to } = voyage
   limit = voyages.draw_limit(edit rng, voyage)
   shift = rng.below(1 << 62) - (1 << 61)
@@ -195,7 +195,7 @@ fn round_plainly(points: [Point], decimals: Int, limit: Limit) -> List<Point> {
 
 test "waypoints to fewer decimals are the nearest that keep within the limit" (seed: u64) {
   var rng = random.new(seed)
-  voyage = draw(edit rng)
+  voyage = draw_on_any_globe(edit rng)
   Voyage { planet, from, to } = voyage
   limit = voyages.draw_limit(edit rng, voyage)
   parts = 1 + rng.below(8)

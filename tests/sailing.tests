@@ -80,7 +80,7 @@ const radius_mm = 6_378_137_000
 test "a ship that sets off at the start heading passes each waypoint on time" (seed: u64) {
   var rng = random.new(seed)
   planet = voyages.draw_globe(edit rng, radius_mm)
-  voyage = voyages.draw(edit rng, planet)
+  voyage = voyages.draw_hard(edit rng, planet)
   parts = 1 + rng.below(7)
   leg = planet.leg(voyage.from, voyage.to)
   surface = Surface { squash: (F64(planet.polar_radius_mm) / F64(radius_mm)).powi(2) }
@@ -114,7 +114,7 @@ fn Ship.follow_parallel(edit self, distance: F64) {
 test "a ship that only steers along the limit passes a passage's points on time" (seed: u64) {
   var rng = random.new(seed)
   planet = voyages.draw_globe(edit rng, radius_mm)
-  voyage = voyages.draw(edit rng, planet)
+  voyage = voyages.draw_hard(edit rng, planet)
   limit = voyages.draw_limit(edit rng, voyage)
   passage = planet.passage(voyage.from, voyage.to, limit)
   stretches = passage.stretches else return

@@ -30,7 +30,9 @@ pub fn draw_point(edit rng: random.Rng) -> Point {
   Point(latitude, rng.below(360 * degree) - 180 * degree)
 }
 
-pub fn draw(edit rng: random.Rng, planet: Globe) -> Voyage {
+// Returns a leg whose ends are often close together, nearly level or nearly opposite, or about
+// where one shortest path parts into two.
+pub fn draw_hard(edit rng: random.Rng, planet: Globe) -> Voyage {
   from = draw_point(edit rng)
   opposite = draw_small(edit rng) - from.latitude
   cusp = cusp_gap(planet, from.latitude)
