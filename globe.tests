@@ -75,6 +75,9 @@ test "radii are checked" {
   expect Globe(1000, 900).polar_radius_mm == 900
 }
 
+expect "{BadRadii.not_slightly_flattened}"
+  == "the polar radius has to be 90% to 100% of the equatorial one"
+
 test "the smallest and largest globes are measured to the millimeter" {
   expect Globe(1, 1).distance_mm(at(0, 0), at(0, 180)) == 3
 

@@ -43,6 +43,11 @@ test "an end that's beyond the limit is refused, and the start is named first" {
   expect earth.passage(japan, japan, south(40)) fails :start
 }
 
+test "a refusal says which end is beyond the limit" {
+  expect earth.passage(japan, juan_de_fuca, north(40)) fails :end
+  expect "{globe.BeyondLimit.end}" == "the end of the passage is beyond its limit"
+}
+
 test "a passage south of the Aleutians" {
   expect earth.passage(japan, juan_de_fuca, north(50)) == Passage {
     length_mm: 7_613_314_849,
@@ -82,6 +87,21 @@ test "ends that are on the limit have stretches of zero" {
   stretches = stretches_of(passage)
   expect stretches.joins == at(45, -10) and stretches.leaves == at(45, -60)
   expect stretches.lengths() == (0, 3_942_341_755, 0)
+}
+
+test "if only the start is on the limit, the passage joins it there" {
+  expect earth.passage(at(50, -170), juan_de_fuca, north(50)) == Passage {
+    length_mm: 3_267_920_951,
+    start_heading: 90 * degree,
+    final_heading: 104_033_512_761,
+    stretches: Stretches {
+      joins: at(50, -170),
+      leaves: Point(50 * degree, -143_254_652_542),
+      first_mm: 0,
+      run_mm: 1_917_527_842,
+      last_mm: 1_350_393_109,
+    },
+  }
 }
 
 test "ends that are 180 degrees apart are joined eastward from the southern one" {
@@ -168,6 +188,22 @@ test "waypoints south of the Aleutians" {
 
   expect earth.passage_waypoints(japan, juan_de_fuca, north(50), 4) == points
   expect earth.passage_waypoints(juan_de_fuca, japan, north(50), 4) == points.reversed()
+}
+
+test "the shortest path between two of those waypoints passes the limit" {
+  from = Point(49_424_847_072, -177_422_927_294)
+  to = Point(50 * degree, -150_966_902_921)
+  expect earth.leg(from, to).length_mm == 1_899_174_658
+  expect earth.reach(from, to)
+    == globe.Reach { southernmost: 49_424_847_072, northernmost: 50_500_692_291 }
+}
+
+test "between nearly opposite points, halfway may be on the last stretch" {
+  (from, to) = (at(1, 0), at(-0.99, 179.9))
+  passage = earth.passage(from, to, north(5))
+  expect passage.length_mm == 20_026_070_867
+  expect stretches_of(passage).lengths() == (8_703_756_505, 68_478_465, 11_253_835_897)
+  expect earth.passage_waypoints(from, to, north(5), 2)[1] == Point(4_904_824_793, 90_034_537_294)
 }
 
 test "a halfway point on the run has the limit's latitude" {

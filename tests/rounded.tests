@@ -1,4 +1,4 @@
-import globe { BadDecimals, Limit, Point, degree, earth }
+import globe { BadDecimals, Globe, Limit, Point, degree, earth }
 import ./places { ambrose_light, at, bishop_rock, fremantle, good_hope, japan, juan_de_fuca }
 import ./shifts { expect_shifted, shift_east }
 import ./voyages { Voyage }
@@ -88,6 +88,30 @@ test "the limit comes first even if the passage is its leg" {
 
   touched = Limit(:north, 52 * degree)
   expect earth.rounded_passage_waypoints(bishop_rock, ambrose_light, touched, 4, 0) == atlantic(0)
+}
+
+test "a southern limit comes first too" {
+  (from, to) = (at(-49.55, 0), at(-49.55, 0.5))
+  limit = Limit(:south, -49_600_000_000)
+  expect halfway(from, to, 0) == at(-50, 0)
+  expect earth.passage(from, to, limit).stretches is none
+  expect earth.rounded_passage_waypoints(from, to, limit, 2, 0)[1] == at(-49, 0)
+}
+
+test "between equal latitudes that are 180 degrees apart, the way back is on the other side" {
+  limit = Limit(:north, 75_500_000_000)
+  (from, to, middle) =
+    each((at(60, 0), at(60, 180), at(75, 90)), (at(60, 180), at(60, 0), at(75, -90)))
+  expect earth.rounded_passage_waypoints(from, to, limit, 2, 0)[1] == middle
+  expect earth.passage(from, to, limit).length_mm == 7_414_732_641
+}
+
+test "a passage's waypoints are rounded on Saturn too" {
+  saturn = Globe(60_268_000_000, 54_364_000_000)
+  limit = Limit(:north, 49_960_000_000)
+  expect saturn.passage(japan, juan_de_fuca, limit).length_mm == 74_826_464_268
+  expect saturn.rounded_passage_waypoints(japan, juan_de_fuca, limit, 4, 1)[1..4]
+    == [at(44.8, 159.3), at(49.7, -176.6), at(49.9, -150.6)]
 }
 
 test "a passage refuses bad decimals first, and then an end that's beyond the limit" {
