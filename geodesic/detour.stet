@@ -7,6 +7,7 @@ import ../math/fixed { Fixed, Sine, Vector, mul, one }
 import ../math/trig { degree }
 import ./ellipsoid { Ellipsoid }
 import ./shortest { Path, Span }
+import ./tangent { Tangent }
 import ./track { Place }
 
 // An angle in radians, or a length in equatorial radii. Neither a detour nor any part of one is
@@ -51,11 +52,11 @@ pub fn find(shape: Ellipsoid, span: Span, limit: Int) -> Detour? {
 fn approach(shape: Ellipsoid, latitude: Int, limit: Int) -> Approach? {
   require -90 * degree <= latitude <= 90 * degree, -90 * degree <= limit <= 90 * degree
 
-  tangent = try shortest.tangent(shape, latitude, limit)
+  Tangent { path, sphere_gap } = try tangent.find(shape, latitude, limit)
   Approach {
-    path: tangent.path,
-    length: try Extent.of(shape.length(tangent.path.arc)),
-    gap: try Extent.of(tangent.sphere_gap - shape.lag(tangent.path.arc)),
+    path,
+    length: try Extent.of(shape.length(path.arc)),
+    gap: try Extent.of(sphere_gap - shape.lag(path.arc)),
   }
 }
 

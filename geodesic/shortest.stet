@@ -2,6 +2,8 @@
 // (see ellipsoid.stet). The circle has to cover more longitude than the path does, to make up for
 // the lag, and the search is for how much more. Any arc of up to a half turn that gets the
 // longitude right is a shortest path.
+//
+// After the search come its results: a path's length, its headings and its vertex.
 
 must not panic
 
@@ -27,6 +29,16 @@ pub type Path {
   claim @arc.start.height == @start_latitude.y
   claim fixed.is_product(@arc.start.climb, @start_latitude.x, @departure.x)
 
+// Makes a path that was found without a search.
+pub fn Path.new(arc: Arc, start_latitude: Vector, departure: Vector, arrival: Vector) -> Path {
+  proved require start_latitude.is_unit(), departure.is_unit()
+  proved require is_course(departure), is_course(arrival)
+  proved require arc.start.height == start_latitude.y
+  proved require fixed.is_product(arc.start.climb, start_latitude.x, departure.x)
+
+  Path { arc, start_latitude, departure, arrival }
+}
+
 pub spec fn is_course(vector: Vector) -> Bool {
   within(vector.x, fixed.about_one)
     and within(vector.y, fixed.about_one)
@@ -41,7 +53,7 @@ type Ends { south: Vector, north: Vector, gap: Fixed } where 0 <= gap <= trig.ha
   claim @south.is_unit(), @north.is_unit()
 
 const due_north = Vector { x: one, y: 0 }
-const due_east = Vector { x: 0, y: one }
+pub const due_east = Vector { x: 0, y: one }
 
 // A miss turns the headings by about miss / sin(sweep), so a path has settled when that's under
 // 2^-52 radians, or 1/80,000 of a nanodegree. Where the sine is tiny, the miss only has to be under
@@ -207,51 +219,6 @@ fn try_half_turn(shape: Ellipsoid, ends: Ends, departure: Vector) -> Attempt {
     miss: needed_lag - shape.fine_lag(arc),
     tolerance: needed_lag >> 80,
   }
-}
-
-// A path that ends heading due east, and how much longitude its arc covers on the sphere.
-pub data Tangent { path: Path, sphere_gap: Angle }
-
-// Returns the shortest path that leaves a latitude and joins a parallel heading due east. Such a
-// path has its vertex there, so it takes no search. Returns none if the latitude is further from
-// the equator than the parallel, or both are a pole.
-pub fn tangent(shape: Ellipsoid, latitude: Int, parallel: Int) -> Tangent? {
-  require -90 * degree <= latitude <= 90 * degree, -90 * degree <= parallel <= 90 * degree
-
-  start = shape.sphere_latitude(latitude)
-  vertex = shape.sphere_latitude(parallel)
-
-  // The climb's square is vertex.y^2 - start.y^2, which is outer^2 - inner^2. Taking the root of
-  // each factor keeps its digits at the equator and the poles, and makes it exactly 0 when it's 0.
-  outer = mul(vertex.y.abs(), start.x)
-  inner = mul(start.y.abs(), vertex.x)
-  if not (0 <= inner <= outer) { return none }
-  proof sphere.product_of_parts(vertex.y.abs(), vertex.x, start.x, start.y.abs())
-  rise = mul(fixed.sqrt(outer - inner), fixed.sqrt(outer + inner))
-
-  side = parallel.sign()
-  departure = (try Vector { x: rise * side, y: vertex.x }.polar()).direction
-  proof sphere.product_of_parts(start.x, start.y, departure.x, departure.y)
-  arc = Arc {
-    start: Station { height: start.y, climb: mul(start.x, departure.x) },
-    end: Station { height: vertex.y, climb: 0 },
-    sweep: upper_angle(Vector { x: start.y * side, y: rise }),
-    clairaut: vertex.x,
-  }
-
-  Tangent {
-    path: Path { arc, start_latitude: start, departure, arrival: due_east },
-    sphere_gap: upper_angle(Vector { x: mul(start.y * side, vertex.x), y: rise }),
-  }
-}
-
-// Returns the angle of a vector of any length. The zero vector's is 0, since it comes from a path
-// that starts on the equator and joins it at once.
-fn upper_angle(vector: Vector) -> Angle {
-  require -2 * one < vector.x < 2 * one, 0 <= vector.y < 2 * one
-
-  polar = vector.polar() else return 0
-  trig.angle_of(polar.direction)
 }
 
 // Returns a path's length in equatorial radii. Taking off the little by which it passes the end

@@ -1,3 +1,5 @@
+import ./tangent { Tangent }
+
 const pole = 90 * degree
 
 fn ends_of(shape: Ellipsoid, south: Int, north: Int) -> Ends {
@@ -28,38 +30,18 @@ test "ends that are a nanodegree from opposite, or from each other, have one cir
     is not none
 }
 
-fn tangent_of(shape: Ellipsoid, latitude: Int, parallel: Int) -> Tangent {
-  tangent(shape, latitude, parallel) else panic("there should be a tangent")
-}
-
 test "a tangent is a shortest path that arrives due east" {
   shape = Ellipsoid(10, each(9, 10))
   side = each(1, -1)
   (latitude, parallel) = each((0, 30), (-29, 30), (45, 60), (88, 89))
-  Tangent { path, sphere_gap } =
-    tangent_of(shape, side * latitude * degree, side * parallel * degree)
+  Tangent { path, sphere_gap } = tangent.find(
+    shape,
+    side * latitude * degree,
+    side * parallel * degree,
+  ) else panic("there should be a tangent")
   ends = Ends { ..ends_of(shape, side * latitude * degree, side * parallel * degree), gap: 0 }
   joined = try_sphere_gap(shape, ends, sphere_gap).found
   expect heading(joined.arrival) == 90 * degree
   expect heading(joined.departure) == heading(path.departure)
   expect (joined.arc.sweep - path.arc.sweep).abs() < one >> 80
-}
-
-test "a tangent from the parallel is nothing, and from the opposite one it's a half circle" {
-  shape = Ellipsoid(10, each(9, 10))
-  parallel = each(1, -1) * each(0, 1, 30 * degree, pole - 1)
-  nothing = tangent_of(shape, parallel, parallel)
-  expect nothing.sphere_gap == 0 and shape.length(nothing.path.arc) == 0
-  expect heading(nothing.path.departure) == 90 * degree
-
-  if parallel != 0 {
-    half = tangent_of(shape, -parallel, parallel)
-    expect half.sphere_gap == half.path.arc.sweep == trig.half_turn
-    expect heading(half.path.departure) == 90 * degree
-  }
-}
-
-test "no tangent starts further from the equator than its parallel" {
-  parallel = each(0, 1, 30 * degree, pole - 1)
-  expect tangent(Ellipsoid(10, 9), each(1, -1) * (parallel + 1), each(1, -1) * parallel) is none
 }
