@@ -20,8 +20,8 @@ pub const degree = trig.degree
 const half_turn = 180 * degree
 const full_turn = 360 * degree
 
-// North is positive.
-pub type Latitude = Int where -90 * degree <= it <= 90 * degree
+// An Int from -90 to 90 degrees. North is positive.
+pub type Latitude = ellipsoid.Latitude
 
 // Clockwise from north.
 pub type Heading = Int where 0 <= it < 360 * degree

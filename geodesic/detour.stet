@@ -5,7 +5,7 @@ must not panic
 
 import ../math/fixed { Fixed, Sine, Vector, mul, one }
 import ../math/trig { degree }
-import ./ellipsoid { Ellipsoid }
+import ./ellipsoid { Ellipsoid, Latitude }
 import ./shortest { Path, Span }
 import ./tangent { Tangent }
 import ./track { Place }
@@ -20,18 +20,17 @@ pub data Approach { path: Path, length: Extent, gap: Extent }
 
 pub type Detour {
   span: Span,
-  pub readonly limit: Int,
+  pub readonly limit: Latitude,
   pub readonly first: Approach,
   pub readonly last: Approach,
   run_radius: Sine,
   leaving_gap: Extent,  // The longitude that's crossed by the end of the run.
   pub readonly length: Extent,
-} where -90 * degree <= limit <= 90 * degree and first.length + last.length <= length
+} where first.length + last.length <= length
 
 // Returns none if three stretches don't fit between the span's ends. They always should, when the
 // ends are within the limit and the shortest path isn't.
-pub fn find(shape: Ellipsoid, span: Span, limit: Int) -> Detour? {
-  require -90 * degree <= limit <= 90 * degree
+pub fn find(shape: Ellipsoid, span: Span, limit: Latitude) -> Detour? {
   claim if result is some(detour) { detour.limit == limit }
 
   first = try approach(shape, span.south, limit)
@@ -49,9 +48,7 @@ pub fn find(shape: Ellipsoid, span: Span, limit: Int) -> Detour? {
   Detour { span, limit, first, last, run_radius, leaving_gap: first.gap + run_gap, length }
 }
 
-fn approach(shape: Ellipsoid, latitude: Int, limit: Int) -> Approach? {
-  require -90 * degree <= latitude <= 90 * degree, -90 * degree <= limit <= 90 * degree
-
+fn approach(shape: Ellipsoid, latitude: Latitude, limit: Latitude) -> Approach? {
   Tangent { path, sphere_gap } = try tangent.find(shape, latitude, limit)
   Approach {
     path,

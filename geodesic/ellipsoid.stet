@@ -18,6 +18,9 @@ import ../math/fixed {
 import ../math/search { Angle }
 import ../math/trig
 
+// In nanodegrees. North is positive.
+pub type Latitude = Int where -90 * trig.degree <= it <= 90 * trig.degree
+
 // Terms that are smaller than this are left out. It's 2^-19 mm around the largest globe.
 const negligible: Fixed = one >> 82
 
@@ -325,8 +328,7 @@ pub fn Ellipsoid.rough_stretch(self, cosine_square: Fixed) -> Fixed {
 
 // Returns the cosine (x) and sine (y) of the sphere's latitude that matches one in nanodegrees.
 // Opposite latitudes give exactly opposite sines.
-pub fn Ellipsoid.sphere_latitude(self, latitude: Int) -> Vector {
-  require -90 * trig.degree <= latitude <= 90 * trig.degree
+pub fn Ellipsoid.sphere_latitude(self, latitude: Latitude) -> Vector {
   claim result.is_unit()
 
   normal = trig.direction_of(trig.radians(latitude.abs()))
@@ -339,10 +341,9 @@ pub fn Ellipsoid.sphere_latitude(self, latitude: Int) -> Vector {
 }
 
 // Undoes sphere_latitude, to the nearest nanodegree.
-pub fn Ellipsoid.latitude(self, on_sphere: Vector) -> Int {
+pub fn Ellipsoid.latitude(self, on_sphere: Vector) -> Latitude {
   require 0 <= on_sphere.x < 2 * one, -fixed.about_one <= on_sphere.y <= fixed.about_one
   require on_sphere.x >= 8 or on_sphere.y != 0  // It has a direction, even after rounding.
-  claim within(result, 90 * trig.degree)
 
   normal = Vector { x: mul(on_sphere.x, @axis_ratio), y: on_sphere.y }
   polar = normal.polar() else never

@@ -10,13 +10,13 @@ must not panic
 import ../math/fixed { Factor, Fixed, Sine, Vector, mul, mul3, one, within }
 import ../math/search { Angle, Guess, Trial }
 import ../math/trig { degree }
-import ./ellipsoid { Arc, Ellipsoid, Station }
+import ./ellipsoid { Arc, Ellipsoid, Latitude, Station }
 import ./proofs/sphere
 
 // All that a path depends on, in nanodegrees. It runs from the southern latitude to the northern
 // one, and eastward by the gap.
-pub data Span { south: Int, north: Int, gap: Int }
-  where -90 * degree <= south <= north <= 90 * degree and 0 <= gap <= 180 * degree
+pub data Span { south: Latitude, north: Latitude, gap: Int }
+  where south <= north and 0 <= gap <= 180 * degree
 
 // In a heading's vector, x points north and y east. Only the departure's has length 1.
 pub type Path {
@@ -221,11 +221,19 @@ fn try_half_turn(shape: Ellipsoid, ends: Ends, departure: Vector) -> Attempt {
   }
 }
 
-// Returns a path's length in equatorial radii. Taking off the little by which it passes the end
+// No path is more than pi radii long, but the proofs only know the looser bounds that
+// `Ellipsoid.length` claims. These are a little wider, to leave room for taking off a miss. They're
+// still within 4 of those, so that the miss of a search along a path is a `Factor`.
+pub const min_length: Fixed = -one / 3
+pub const max_length: Fixed = one / 3 * 11
+
+// In equatorial radii.
+pub type Length = Fixed where min_length <= it <= max_length
+
+// Returns a path's length. Taking off the little by which it passes the end
 // keeps that right to the millimeter on a globe of any size.
-pub fn length(shape: Ellipsoid, attempt: Attempt) -> Fixed {
+pub fn length(shape: Ellipsoid, attempt: Attempt) -> Length {
   proved require has_arrived(attempt)
-  claim -one / 3 <= result <= one / 3 * 11
 
   arc = attempt.found.arc
   shape.length(arc) - mul(arc.clairaut, attempt.miss)
@@ -242,9 +250,7 @@ pub fn heading(course: Vector) -> Int {
 
 // Returns the latitude at which a path turns from north to south or from south to north, to the
 // nearest nanodegree. Returns none if it doesn't turn between its ends.
-pub fn vertex_latitude(shape: Ellipsoid, path: Path) -> Int? {
-  claim if result is some(latitude) { within(latitude, 90 * degree) }
-
+pub fn vertex_latitude(shape: Ellipsoid, path: Path) -> Latitude? {
   start = path.arc.start
   if start.climb.sign() * path.arc.end.climb.sign() >= 0 { return none }
   peak = Vector { x: start.height, y: start.climb }.polar() else never

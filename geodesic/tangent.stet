@@ -4,8 +4,8 @@ must not panic
 
 import ../math/fixed { Vector, mul, one }
 import ../math/search { Angle }
-import ../math/trig { degree }
-import ./ellipsoid { Arc, Ellipsoid, Station }
+import ../math/trig
+import ./ellipsoid { Arc, Ellipsoid, Latitude, Station }
 import ./proofs/sphere
 import ./shortest { Path }
 
@@ -15,9 +15,7 @@ pub data Tangent { path: Path, sphere_gap: Angle }
 // Returns the shortest path that leaves a latitude and joins a parallel heading due east. Such a
 // path has its vertex there, so it takes no search. Returns none if the latitude is further from
 // the equator than the parallel, or both are a pole.
-pub fn find(shape: Ellipsoid, latitude: Int, parallel: Int) -> Tangent? {
-  require -90 * degree <= latitude <= 90 * degree, -90 * degree <= parallel <= 90 * degree
-
+pub fn find(shape: Ellipsoid, latitude: Latitude, parallel: Latitude) -> Tangent? {
   start = shape.sphere_latitude(latitude)
   vertex = shape.sphere_latitude(parallel)
 

@@ -1,3 +1,5 @@
+import ../math/trig { degree }
+
 const pole = 90 * degree
 
 fn tangent_of(shape: Ellipsoid, latitude: Int, parallel: Int) -> Tangent {

@@ -5,19 +5,18 @@ must not panic
 import ../math/fixed { Fixed, Vector, mul, mul3, one, within }
 import ../math/search { Angle, Guess, Trial }
 import ../math/trig
-import ./ellipsoid { Arc, Ellipsoid, Station }
+import ./ellipsoid { Arc, Ellipsoid, Latitude, Station }
 import ./proofs/sphere
-import ./shortest { Attempt, Path }
+import ./shortest { Attempt, Length, Path }
 
 // A path that's cut into parts of equal length.
 pub type Track { path: Path, pub readonly parts: Int, part_length: Fixed, mean_part_sweep: Fixed }
-  claim -one / 3 <= @part_length * @parts <= one / 3 * 11
+  claim shortest.min_length <= @part_length * @parts <= shortest.max_length
   claim min(@path.arc.sweep, 0) <= @mean_part_sweep * @parts <= max(@path.arc.sweep, 0)
 
 // A latitude, and how far east it is of the path's start, in nanodegrees.
-pub data Place { latitude: Int, eastward: Int }
-  where -90 * trig.degree <= latitude <= 90 * trig.degree
-    and -360 * trig.degree <= eastward <= 360 * trig.degree
+pub data Place { latitude: Latitude, eastward: Int }
+  where -360 * trig.degree <= eastward <= 360 * trig.degree
 
 // The start of a path as far as some place, and the cosine (x) and sine (y) of its sweep.
 data Portion { arc: Arc, sweep: Vector }
@@ -61,9 +60,6 @@ pub spec fn is_along(place: Place, shape: Ellipsoid, path: Path, length: Int) ->
       and place == end_of(shape, path, portion_of(path, sweep))
   }
 }
-
-// In equatorial radii.
-pub type Length = Fixed where -one / 3 <= it <= one / 3 * 11
 
 // Returns the place that's a length along a path, or none if the search for it doesn't settle. The
 // search starts from a rough idea of the sweep.
