@@ -128,6 +128,7 @@ pub fn Globe.distance_mm(self, from: Point, to: Point) -> Int fails Unsettled {
 // Returns the length of the shortest path, and its headings to the nearest nanodegree.
 pub fn Globe.leg(self, from: Point, to: Point) -> Leg fails Unsettled {
   claim never allocates
+  claim never panics  // `passage` claims to match a leg that it doesn't call for.
   claim terminates
   claim if is_same_place(from, to) {
     succeeds and result == Leg { length_mm: 0, start_heading: 0, final_heading: 0 }
@@ -136,8 +137,18 @@ pub fn Globe.leg(self, from: Point, to: Point) -> Leg fails Unsettled {
   claim succeeds == @finds_path(from, to)
   claim if succeeds { @is_length(result.length_mm, from, to) }
 
-  layout = lay_out(from, to) else return Leg { length_mm: 0, start_heading: 0, final_heading: 0 }
-  attempt = @solve(layout.span)
+  layout = lay_out(from, to) else return zero_leg
+  @leg_along(Course { layout, attempt: @solve(layout.span) })
+}
+
+const zero_leg = Leg { length_mm: 0, start_heading: 0, final_heading: 0 }
+
+// A leg's layout, and the path that the search found for its span.
+type Course { layout: Layout, attempt: Attempt }
+  claim shortest.has_arrived(@attempt)
+
+fn Globe.leg_along(self, course: Course) -> Leg {
+  Course { layout, attempt } = course
   at_south = layout.heading(shortest.heading(attempt.found.departure))
   at_north = layout.heading(shortest.heading(attempt.found.arrival))
 
@@ -186,7 +197,7 @@ pub fn Globe.waypoints(self, from: Point, to: Point, parts: Parts) -> List<Point
 
   var points: List<Point> = [from]
   if lay_out(from, to) is some(layout) {
-    course = Track(@shape, @solve(layout.span), parts)
+    track = Track(@shape, @solve(layout.span), parts)
     for step in 1..parts {
       invariant points.size == step, points[0] == from
       invariant every i in 1..step { @is_waypoint(points[i], from, to, parts, i) }
@@ -194,7 +205,7 @@ pub fn Globe.waypoints(self, from: Point, to: Point, parts: Parts) -> List<Point
 
       is_from_end = layout.counts_from_end(step, parts)
       (start, steps) = if is_from_end { (to, parts - step) } else { (from, step) }
-      place = course.place(@shape, steps) else fail Unsettled {}
+      place = track.place(@shape, steps) else fail Unsettled {}
       points.push(layout.point(start, place))
     }
   } else {

@@ -14,17 +14,16 @@ pub fn Globe.reach(self, from: Point, to: Point) -> Reach fails Unsettled {
     every end in [from, to] { result.southernmost <= end.latitude <= result.northernmost }
   }
 
-  ends = Reach {
-    southernmost: min(from.latitude, to.latitude),
-    northernmost: max(from.latitude, to.latitude),
-  }
+  layout = lay_out(from, to)
+    else return Reach { southernmost: from.latitude, northernmost: from.latitude }
+  @reach_along(Course { layout, attempt: @solve(layout.span) })
+}
 
-  layout = lay_out(from, to) else return ends
-  vertex = shortest.vertex_latitude(@shape, @solve(layout.span).found) else return ends
-  Reach {
-    southernmost: min(ends.southernmost, vertex),
-    northernmost: max(ends.northernmost, vertex),
-  }
+fn Globe.reach_along(self, course: Course) -> Reach {
+  Span { south, north, .. } = course.layout.span
+  vertex = shortest.vertex_latitude(@shape, course.attempt.found)
+    else return Reach { southernmost: south, northernmost: north }
+  Reach { southernmost: min(south, vertex), northernmost: max(north, vertex) }
 }
 
 pub type Side = north | south
@@ -119,42 +118,51 @@ pub fn Globe.passage(self, from: Point, to: Point, limit: Limit) -> Passage
   claim if succeeds { @is_passage(result, from, to, limit) }
   claim if @route(from, to, limit) returns _ { succeeds }
 
-  found = @route(from, to, limit)
-  Leg { length_mm, start_heading, final_heading } = @leg(from, to)
-  route = found else return Passage { length_mm, start_heading, final_heading, stretches: none }
-  @passage_along(route, length_mm)
+  match @route(from, to, limit) {
+    :same_place => without_stretches(zero_leg)
+    :direct(course) => without_stretches(@leg_along(course))
+    :diverted(course, detour) => @with_stretches(course, detour, course.layout.origin(from, to))
+  }
 }
 
-// Says that a passage has stretches just if there's a route, and then follows it.
-spec fn Globe.is_passage(self, passage: Passage, from: Point, to: Point, limit: Limit) -> Bool {
-  @route(from, to, limit) returns _
-    and @leg(from, to) returns _
-    and @route(from, to, limit) returns found
-    and @leg(from, to) returns leg
-    and if found is some(route) {
-      @passage_along(route, leg.length_mm) returns _
-        and passage == @passage_along(route, leg.length_mm)
-    } else {
-      passage == Passage {
-        length_mm: leg.length_mm,
-        start_heading: leg.start_heading,
-        final_heading: leg.final_heading,
-        stretches: none,
-      }
-    }
+// Which way a passage goes. It's diverted if its leg's course would go beyond the limit.
+type Route = same_place | direct(Course) | diverted(Course, Detour)
+
+fn Globe.route(self, from: Point, to: Point, limit: Limit) -> Route {
+  if not limit.allows(from.latitude) { fail BeyondLimit.start }
+  if not limit.allows(to.latitude) { fail BeyondLimit.end }
+
+  layout = lay_out(from, to) else return :same_place
+  course = Course { layout, attempt: @solve(layout.span) }
+  reach = @reach_along(course)
+  if limit.allows(reach.southernmost) and limit.allows(reach.northernmost) {
+    return :direct(course)
+  }
+
+  :diverted(course, detour.find(@shape, layout.span, limit.latitude) else fail Unsettled {})
 }
 
-fn Globe.passage_along(self, route: Route, leg_mm: Int) -> Passage {
-  Route { layout, origin, way } = route
+fn without_stretches(leg: Leg) -> Passage {
+  Leg { length_mm, start_heading, final_heading } = leg
+  Passage { length_mm, start_heading, final_heading, stretches: none }
+}
+
+// Turns a detour, which starts from the origin, into the passage as it's sailed.
+fn Globe.with_stretches(self, course: Course, detour: Detour, origin: Point) -> Passage {
+  claim result.length_mm >= @length_mm(course.attempt)
+  claim result.stretches is some(stretches) and stretches.add_up_to(result.length_mm)
+
+  Course { layout, attempt } = course
 
   // A detour may be so little longer than its leg that a near tie rounds them the wrong way around.
-  total_mm = max(fixed.round_product(way.length, @equatorial_radius_mm), leg_mm)
-  (south_mm, north_mm) = @outer_stretches_mm(way, total_mm)
+  total_mm = max(fixed.round_product(detour.length, @equatorial_radius_mm), @length_mm(attempt))
+  (south_mm, north_mm) = @outer_stretches_mm(detour, total_mm)
 
   (joins, leaves) =
-    layout.in_order(layout.point(origin, way.joins()), layout.point(origin, way.leaves()))
+    layout.in_order(layout.point(origin, detour.joins()), layout.point(origin, detour.leaves()))
   (first_mm, last_mm) = layout.in_order(south_mm, north_mm)
-  (start, final) = layout.in_order(layout.heading(way.departure()), layout.heading(way.arrival()))
+  (start, final) =
+    layout.in_order(layout.heading(detour.departure()), layout.heading(detour.arrival()))
   Passage {
     length_mm: total_mm,
     start_heading: start,
@@ -166,6 +174,36 @@ fn Globe.passage_along(self, route: Route, leg_mm: Int) -> Passage {
       run_mm: total_mm - first_mm - last_mm,
       last_mm,
     },
+  }
+}
+
+// Rounds the stretches at a detour's southern and northern ends to the nearest millimeter, or else
+// down, if that would leave less than nothing for the run.
+fn Globe.outer_stretches_mm(self, detour: Detour, total_mm: Int) -> (Int, Int) {
+  proved require total_mm >= fixed.round_product(detour.length, @equatorial_radius_mm)
+  claim result.0 >= 0, result.1 >= 0, result.0 + result.1 <= total_mm
+
+  radius_mm = @equatorial_radius_mm
+  south_mm = fixed.round_product(detour.south.length, radius_mm)
+  north_mm = fixed.round_product(detour.north.length, radius_mm)
+  if south_mm <= total_mm - north_mm { return (south_mm, north_mm) }
+  (
+    fixed.floor_product(detour.south.length, radius_mm),
+    fixed.floor_product(detour.north.length, radius_mm),
+  )
+}
+
+// Says that a passage follows its route. The laws in proved.stet are proved from this.
+spec fn Globe.is_passage(self, passage: Passage, from: Point, to: Point, limit: Limit) -> Bool {
+  @route(from, to, limit) returns _ and @route(from, to, limit) returns route and match route {
+    :same_place => passage == without_stretches(zero_leg)
+    :direct(course) =>
+      @leg_along(course) returns _ and passage == without_stretches(@leg_along(course))
+    :diverted(course, detour) => {
+      origin = course.layout.origin(from, to)
+      @with_stretches(course, detour, origin) returns _
+        and passage == @with_stretches(course, detour, origin)
+    }
   }
 }
 
@@ -199,10 +237,12 @@ pub fn Globe.passage_waypoints(
     every i in 1..parts { @is_passage_waypoint(result[i], from, to, limit, parts, i) }
   }
 
-  points = if @route(from, to, limit) is some(route) {
-    @route_waypoints(route, from, to, parts)
-  } else {
-    @waypoints(from, to, parts)
+  points = match @route(from, to, limit) {
+    :diverted(course, detour) => @detour_waypoints(course.layout, detour, from, to, parts)
+
+    // This searches for the leg again, which costs about as much as one more waypoint, so that a
+    // leg is only cut in one place.
+    :same_place | :direct(_) => @waypoints(from, to, parts)
   }
 
   // Rounding never takes a point past the limit, so only a search that had gone astray could.
@@ -210,25 +250,37 @@ pub fn Globe.passage_waypoints(
   points
 }
 
-fn Globe.route_waypoints(self, route: Route, from: Point, to: Point, parts: Parts) -> List<Point> {
+fn Globe.detour_waypoints(
+  self,
+  layout: Layout,
+  detour: Detour,
+  from: Point,
+  to: Point,
+  parts: Parts,
+) -> List<Point> {
   claim if succeeds {
     result.size == parts + 1 and result[0] == from and result[parts] == to
   }
 
   claim if succeeds {
-    every i in 1..parts { route.has_waypoint(@shape, result[i], parts, i) }
+    every i in 1..parts {
+      @is_detour_waypoint(result[i], layout, detour, layout.origin(from, to), parts, i)
+    }
   }
 
+  origin = layout.origin(from, to)
   var points: List<Point> = [from]
   for step in 1..parts {
     invariant points.size == step, points[0] == from
 
     // Each point so far is the detour's.
-    invariant every i in 1..step { route.has_waypoint(@shape, points[i], parts, i) }
+    invariant every i in 1..step {
+      @is_detour_waypoint(points[i], layout, detour, origin, parts, i)
+    }
 
-    steps = if route.layout.is_reversed { parts - step } else { step }
-    place = route.way.place(@shape, steps, parts) else fail Unsettled {}
-    points.push(route.layout.point(route.origin, place))
+    steps = if layout.is_reversed { parts - step } else { step }
+    place = detour.place(@shape, steps, parts) else fail Unsettled {}
+    points.push(layout.point(origin, place))
   }
 
   points.push(to)
@@ -248,51 +300,32 @@ spec fn Globe.is_passage_waypoint(
   require 0 <= step <= parts
 
   @route(from, to, limit) returns _
-    and @route(from, to, limit) returns found
-    and if found is some(route) {
-      route.has_waypoint(@shape, point, parts, step)
+    and @route(from, to, limit) returns route
+    and if route is :diverted(Course { layout, .. }, detour) {
+      @is_detour_waypoint(point, layout, detour, layout.origin(from, to), parts, step)
     } else {
       @is_waypoint(point, from, to, parts, step)
     }
 }
 
-spec fn Route.has_waypoint(self, shape: Ellipsoid, point: Point, parts: Parts, step: Int) -> Bool {
+spec fn Globe.is_detour_waypoint(
+  self,
+  point: Point,
+  layout: Layout,
+  detour: Detour,
+  origin: Point,
+  parts: Parts,
+  step: Int,
+) -> Bool {
   require 0 <= step <= parts
 
-  @way.place(shape, if @layout.is_reversed { parts - step } else { step }, parts) is some(place)
-    and point == @layout.point(@origin, place)
+  detour.place(@shape, if layout.is_reversed { parts - step } else { step }, parts) is some(place)
+    and point == layout.point(origin, place)
 }
 
-// A detour, how to turn it into the passage, and the end of the passage that it starts from.
-data Route { layout: Layout, origin: Point, way: Detour }
-
-// Returns none if the leg keeps within the limit.
-fn Globe.route(self, from: Point, to: Point, limit: Limit) -> Route? {
-  if not limit.allows(from.latitude) { fail BeyondLimit.start }
-  if not limit.allows(to.latitude) { fail BeyondLimit.end }
-
-  reach = @reach(from, to)
-  if limit.allows(reach.southernmost) and limit.allows(reach.northernmost) { return none }
-
-  layout = lay_out(from, to) else never  // Identical points reach no further than themselves.
-  way = detour.find(@shape, layout.span, limit.latitude) else fail Unsettled {}
-  Route { layout, origin: if layout.is_reversed { to } else { from }, way }
-}
-
-// Rounds a detour's first and last stretches to the nearest millimeter, or else down, if that would
-// leave less than nothing for the run.
-fn Globe.outer_stretches_mm(self, way: Detour, total_mm: Int) -> (Int, Int) {
-  proved require total_mm >= fixed.round_product(way.length, @equatorial_radius_mm)
-  claim result.0 >= 0, result.1 >= 0, result.0 + result.1 <= total_mm
-
-  radius_mm = @equatorial_radius_mm
-  first_mm = fixed.round_product(way.first.length, radius_mm)
-  last_mm = fixed.round_product(way.last.length, radius_mm)
-  if first_mm <= total_mm - last_mm { return (first_mm, last_mm) }
-  (
-    fixed.floor_product(way.first.length, radius_mm),
-    fixed.floor_product(way.last.length, radius_mm),
-  )
+// Returns the end that the span starts from.
+fn Layout.origin(self, from: Point, to: Point) -> Point {
+  if @is_reversed { to } else { from }
 }
 
 // Puts two things that are in the span's order into the order in which they're sailed.

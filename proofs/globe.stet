@@ -44,20 +44,30 @@ internal spec fn is_way_back(out: Passage, back: Passage) -> Bool {
 
 proof fn route_is_same_both_ways(planet: Globe, a: Point, b: Point, limit: Limit) {
   claim if planet.route(a, b, limit) returns out and planet.route(b, a, limit) returns back {
-    out?.way == back?.way
+    (out is :diverted(_, _)) == (back is :diverted(_, _))
+      and if out is :diverted(course, detour) and back is :diverted(course_back, detour_back) {
+        course_back.attempt == course.attempt and detour_back == detour
+      }
   }
 
   // Both directions have one span, and that's all that the reach and the detour depend on.
   prove lay_out(b, a)?.span == lay_out(a, b)?.span
 }
 
-proof fn route_sails_both_ways(planet: Globe, out: Route, back: Route, leg_mm: Int) {
-  require back.way == out.way
+proof fn detour_sails_both_ways(
+  planet: Globe,
+  out: Course,
+  back: Course,
+  detour: Detour,
+  origin: Point,
+  origin_back: Point,
+) {
+  require back.attempt == out.attempt
 
-  claim if planet.passage_along(out, leg_mm) returns there
-      and planet.passage_along(back, leg_mm) returns home {
+  claim if planet.with_stretches(out, detour, origin) returns there
+      and planet.with_stretches(back, detour, origin_back) returns home {
     there.length_mm == home.length_mm
-      and if back.origin == out.origin
+      and if origin_back == origin
           and back.layout == (Layout { ..out.layout, is_reversed: not out.layout.is_reversed }) {
             is_way_back(there, home)
           }
@@ -81,14 +91,16 @@ internal proof fn passage_sails_both_ways(
   }
 
   route_is_same_both_ways(planet, a, b, limit)
-  if planet.route(a, b, limit) returns found
-      and planet.route(b, a, limit) returns found_back
-      and planet.leg(a, b) returns leg
-      and planet.leg(b, a) returns leg_back {
-    prove leg_back.length_mm == leg.length_mm
-    if found is some(route) and found_back is some(route_back) {
-      route_sails_both_ways(planet, route, route_back, leg.length_mm)
-    }
+  if planet.route(a, b, limit) returns :diverted(course, detour)
+      and planet.route(b, a, limit) returns :diverted(course_back, _) {
+    detour_sails_both_ways(
+      planet,
+      course,
+      course_back,
+      detour,
+      course.layout.origin(a, b),
+      course_back.layout.origin(b, a),
+    )
   }
 }
 
@@ -122,12 +134,7 @@ proof fn shift_keeps_route(
   require is_shifted(a, b, new_a, new_b)
   claim if planet.route(a, b, limit) returns found
       and planet.route(new_a, new_b, limit) returns shifted {
-    (found is none) == (shifted is none)
-      and if found is some(route) and shifted is some(moved) {
-        moved.layout == route.layout
-          and moved.way == route.way
-          and is_shifted(a, route.origin, new_a, moved.origin)
-      }
+    shifted == found
   }
 
   shift_keeps_layout(a, b, new_a, new_b)
@@ -152,16 +159,19 @@ internal spec fn is_shifted_passage(
 proof fn shift_moves_turns(
   planet: Globe,
   a: Point,
-  route: Route,
+  b: Point,
   new_a: Point,
-  moved: Route,
-  leg_mm: Int,
+  new_b: Point,
+  course: Course,
+  detour: Detour,
 ) {
-  require moved.layout == route.layout,
-    moved.way == route.way,
-    is_shifted(a, route.origin, new_a, moved.origin)
-  claim if planet.passage_along(route, leg_mm) returns passage
-      and planet.passage_along(moved, leg_mm) returns shifted {
+  require is_shifted(a, b, new_a, new_b)
+  claim if planet.with_stretches(course, detour, course.layout.origin(a, b)) returns passage
+      and planet.with_stretches(
+        course,
+        detour,
+        course.layout.origin(new_a, new_b),
+      ) returns shifted {
     is_shifted_passage(a, passage, new_a, shifted)
   }
 }
@@ -183,14 +193,8 @@ internal proof fn shift_moves_passage(
 
   shift_keeps_layout(a, b, new_a, new_b)
   shift_keeps_route(planet, a, b, new_a, new_b, limit)
-  if planet.route(a, b, limit) returns found
-      and planet.route(new_a, new_b, limit) returns shifted
-      and planet.leg(a, b) returns leg
-      and planet.leg(new_a, new_b) returns new_leg {
-    prove new_leg == leg
-    if found is some(route) and shifted is some(moved) {
-      shift_moves_turns(planet, a, route, new_a, moved, leg.length_mm)
-    }
+  if planet.route(a, b, limit) returns :diverted(course, detour) {
+    shift_moves_turns(planet, a, b, new_a, new_b, course, detour)
   }
 }
 
@@ -212,7 +216,7 @@ internal proof fn shift_moves_passage_waypoint(
   claim is_shifted(a, point, new_a, new_point)
 
   shift_keeps_route(planet, a, b, new_a, new_b, limit)
-  if planet.route(a, b, limit) returns found and found is none {
+  if planet.route(a, b, limit) returns found and found is not :diverted(_, _) {
     shift_moves_waypoint(planet, a, b, point, new_a, new_b, new_point, parts, step)
   }
 }
