@@ -122,7 +122,7 @@ pub fn Globe.distance_mm(self, from: Point, to: Point) -> Int fails Unsettled {
   claim if succeeds { @is_length(result, from, to) }
 
   layout = lay_out(from, to) else return 0
-  @length_mm(@solve(layout.span))
+  @length_mm(@solve(layout).attempt)
 }
 
 // Returns the length of the shortest path, and its headings to the nearest nanodegree.
@@ -138,14 +138,10 @@ pub fn Globe.leg(self, from: Point, to: Point) -> Leg fails Unsettled {
   claim if succeeds { @is_length(result.length_mm, from, to) }
 
   layout = lay_out(from, to) else return zero_leg
-  @leg_along(Course { layout, attempt: @solve(layout.span) })
+  @leg_along(@solve(layout))
 }
 
 const zero_leg = Leg { length_mm: 0, start_heading: 0, final_heading: 0 }
-
-// A leg's layout, and the path that the search found for its span.
-type Course { layout: Layout, attempt: Attempt }
-  claim shortest.has_arrived(@attempt)
 
 fn Globe.leg_along(self, course: Course) -> Leg {
   Course { layout, attempt } = course
@@ -195,21 +191,36 @@ pub fn Globe.waypoints(self, from: Point, to: Point, parts: Parts) -> List<Point
 
   claim if fails { not @finds_waypoints(from, to, parts) }
 
-  var points: List<Point> = [from]
-  if lay_out(from, to) is some(layout) {
-    track = Track(@shape, @solve(layout.span), parts)
-    for step in 1..parts {
-      invariant points.size == step, points[0] == from
-      invariant every i in 1..step { @is_waypoint(points[i], from, to, parts, i) }
-      invariant every i in 1..step { -half_turn <= points[i].longitude < half_turn }
+  if lay_out(from, to) is some(layout) { return @waypoints_along(@solve(layout), from, to, parts) }
 
-      is_from_end = layout.counts_from_end(step, parts)
-      (start, steps) = if is_from_end { (to, parts - step) } else { (from, step) }
-      place = track.place(@shape, steps) else fail Unsettled {}
-      points.push(layout.point(start, place))
-    }
-  } else {
-    points.grow_by(parts - 1, Point { ..from, longitude: east_of(from, 0) })
+  var points: List<Point> = [from]
+  points.grow_by(parts - 1, Point { ..from, longitude: east_of(from, 0) })
+  points.push(to)
+  points
+}
+
+fn Globe.waypoints_along(
+  self,
+  course: Course,
+  from: Point,
+  to: Point,
+  parts: Parts,
+) -> List<Point> {
+  proved require lay_out(from, to) == course.layout
+  proved require shortest.find(@shape, course.layout.span) == course.attempt
+
+  Course { layout, attempt } = course
+  track = Track(@shape, attempt, parts)
+  var points: List<Point> = [from]
+  for step in 1..parts {
+    invariant points.size == step, points[0] == from
+    invariant every i in 1..step { @is_waypoint(points[i], from, to, parts, i) }
+    invariant every i in 1..step { -half_turn <= points[i].longitude < half_turn }
+
+    is_from_end = layout.counts_from_end(step, parts)
+    (start, steps) = if is_from_end { (to, parts - step) } else { (from, step) }
+    place = track.place(@shape, steps) else fail Unsettled {}
+    points.push(layout.point(start, place))
   }
 
   points.push(to)
@@ -257,7 +268,13 @@ fn east_of(point: Point, eastward: Int) -> Int {
   (point.longitude.floor_mod(full_turn) + eastward + half_turn).floor_mod(full_turn) - half_turn
 }
 
-fn Globe.solve(self, span: Span) -> Attempt { shortest.find(@shape, span) else fail Unsettled {} }
+// A leg's layout, and the path that the search found for its span.
+type Course { layout: Layout, attempt: Attempt }
+  claim shortest.has_arrived(@attempt)
+
+fn Globe.solve(self, layout: Layout) -> Course {
+  Course { layout, attempt: shortest.find(@shape, layout.span) else fail Unsettled {} }
+}
 
 fn Globe.length_mm(self, attempt: Attempt) -> Int {
   proved require shortest.has_arrived(attempt)

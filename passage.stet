@@ -16,7 +16,7 @@ pub fn Globe.reach(self, from: Point, to: Point) -> Reach fails Unsettled {
 
   layout = lay_out(from, to)
     else return Reach { southernmost: from.latitude, northernmost: from.latitude }
-  @reach_along(Course { layout, attempt: @solve(layout.span) })
+  @reach_along(@solve(layout))
 }
 
 fn Globe.reach_along(self, course: Course) -> Reach {
@@ -78,8 +78,15 @@ spec fn Stretches.add_up_to(self, length_mm: Int) -> Bool {
   @first_mm >= 0 and @run_mm >= 0 and @last_mm >= 0 and @first_mm + @run_mm + @last_mm == length_mm
 }
 
-spec fn is_turning_point(point: Point, limit: Limit) -> Bool {
-  point.latitude == limit.latitude and -180 * degree <= point.longitude < 180 * degree
+spec fn is_turning_point(point: Point, parallel: Latitude) -> Bool {
+  point.latitude == parallel and -180 * degree <= point.longitude < 180 * degree
+}
+
+spec fn Passage.runs_along(self, parallel: Latitude) -> Bool {
+  @stretches is some(stretches)
+    and stretches.add_up_to(@length_mm)
+    and is_turning_point(stretches.joins, parallel)
+    and is_turning_point(stretches.leaves, parallel)
 }
 
 // Returns the leg if its reach is within the limit. Otherwise the passage takes the shortest path
@@ -109,10 +116,7 @@ pub fn Globe.passage(self, from: Point, to: Point, limit: Limit) -> Passage
   }
 
   claim if succeeds and @reach(from, to) returns reach and not reach.is_within(limit) {
-    result.stretches is some(stretches)
-      and stretches.add_up_to(result.length_mm)
-      and is_turning_point(stretches.joins, limit)
-      and is_turning_point(stretches.leaves, limit)
+    result.runs_along(limit.latitude)
   }
 
   claim if succeeds { @is_passage(result, from, to, limit) }
@@ -133,7 +137,7 @@ fn Globe.route(self, from: Point, to: Point, limit: Limit) -> Route {
   if not limit.allows(to.latitude) { fail BeyondLimit.end }
 
   layout = lay_out(from, to) else return :same_place
-  course = Course { layout, attempt: @solve(layout.span) }
+  course = @solve(layout)
   reach = @reach_along(course)
   if limit.allows(reach.southernmost) and limit.allows(reach.northernmost) {
     return :direct(course)
@@ -150,7 +154,7 @@ fn without_stretches(leg: Leg) -> Passage {
 // Turns a detour, which starts from the origin, into the passage as it's sailed.
 fn Globe.with_stretches(self, course: Course, detour: Detour, origin: Point) -> Passage {
   claim result.length_mm >= @length_mm(course.attempt)
-  claim result.stretches is some(stretches) and stretches.add_up_to(result.length_mm)
+  claim result.runs_along(detour.limit)
 
   Course { layout, attempt } = course
 
@@ -238,11 +242,9 @@ pub fn Globe.passage_waypoints(
   }
 
   points = match @route(from, to, limit) {
+    :same_place => @waypoints(from, to, parts)
+    :direct(course) => @waypoints_along(course, from, to, parts)
     :diverted(course, detour) => @detour_waypoints(course.layout, detour, from, to, parts)
-
-    // This searches for the leg again, which costs about as much as one more waypoint, so that a
-    // leg is only cut in one place.
-    :same_place | :direct(_) => @waypoints(from, to, parts)
   }
 
   // Rounding never takes a point past the limit, so only a search that had gone astray could.
