@@ -334,3 +334,29 @@ fn Layout.origin(self, from: Point, to: Point) -> Point {
 fn Layout.in_order<T: Plain>(self, earlier: T, later: T) -> (T, T) {
   if @is_reversed { (later, earlier) } else { (earlier, later) }
 }
+
+// Says that two passages with stretches differ only in being sailed the opposite way.
+internal spec fn is_way_back(out: Passage, back: Passage) -> Bool {
+  out.stretches is some(there)
+    and back.stretches is some(home)
+    and (back.start_heading - out.final_heading).abs() == 180 * degree
+    and (back.final_heading - out.start_heading).abs() == 180 * degree
+    and (home.joins, home.leaves) == (there.leaves, there.joins)
+    and (home.first_mm, home.run_mm, home.last_mm) == (there.last_mm, there.run_mm, there.first_mm)
+}
+
+// Says that two passages differ only in their turning points, which have moved as their starts did.
+internal spec fn is_shifted_passage(
+  a: Point,
+  passage: Passage,
+  new_a: Point,
+  shifted: Passage,
+) -> Bool {
+  Passage { ..shifted, stretches: passage.stretches } == passage
+    and (shifted.stretches is none) == (passage.stretches is none)
+    and if passage.stretches is some(stretches) and shifted.stretches is some(moved) {
+      Stretches { ..moved, joins: stretches.joins, leaves: stretches.leaves } == stretches
+        and is_shifted(a, stretches.joins, new_a, moved.joins)
+        and is_shifted(a, stretches.leaves, new_a, moved.leaves)
+    }
+}

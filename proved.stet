@@ -1,6 +1,6 @@
 // The laws that compare two calls. This file is only here for its proofs, and users can't import
 // it.
-import ./globe { Globe, Limit, Parts, Passage, Point, Stretches, degree, is_shifted }
+import ./globe { Globe, Limit, Parts, Point, degree, is_shifted, is_shifted_passage, is_way_back }
 
 pub proof fn same_length_both_ways(planet: Globe, a: Point, b: Point) {
   claim if planet.distance_mm(a, b) returns out and planet.distance_mm(b, a) returns back {
@@ -87,11 +87,7 @@ pub proof fn shift_moves_waypoints(
     is_shifted(a, points[i], new_a, shifted[i])
   }
 
-  if planet.waypoints(a, b, parts) returns points
-      and planet.waypoints(new_a, new_b, parts) returns shifted
-      and 0 < i < parts {
-    globe.shift_moves_waypoint(planet, a, b, points[i], new_a, new_b, shifted[i], parts, i)
-  }
+  globe.shift_keeps_layout(a, b, new_a, new_b)
 }
 
 pub proof fn same_reach_both_ways(planet: Globe, a: Point, b: Point) {
@@ -115,14 +111,9 @@ pub proof fn passage_is_reversed_on_way_back(planet: Globe, a: Point, b: Point, 
   require not is_across_pole(a, b)
 
   claim if planet.passage(a, b, limit) returns out
-      and out.stretches is some(there)
-      and planet.passage(b, a, limit) returns back
-      and back.stretches is some(home) {
-    are_opposite(back.start_heading, out.final_heading)
-      and are_opposite(back.final_heading, out.start_heading)
-      and (home.joins, home.leaves) == (there.leaves, there.joins)
-      and (home.first_mm, home.run_mm, home.last_mm)
-        == (there.last_mm, there.run_mm, there.first_mm)
+      and out.stretches is not none
+      and planet.passage(b, a, limit) returns back {
+    is_way_back(out, back)
   }
 
   if planet.passage(a, b, limit) returns out and planet.passage(b, a, limit) returns back {
@@ -187,13 +178,7 @@ pub proof fn shift_only_moves_passage(
 
   claim if planet.passage(a, b, limit) returns passage
       and planet.passage(new_a, new_b, limit) returns shifted {
-    Passage { ..shifted, stretches: passage.stretches } == passage
-      and (shifted.stretches is none) == (passage.stretches is none)
-      and if passage.stretches is some(stretches) and shifted.stretches is some(moved) {
-        Stretches { ..moved, joins: stretches.joins, leaves: stretches.leaves } == stretches
-          and is_shifted(a, stretches.joins, new_a, moved.joins)
-          and is_shifted(a, stretches.leaves, new_a, moved.leaves)
-      }
+    is_shifted_passage(a, passage, new_a, shifted)
   }
 
   globe.shift_keeps_layout(a, b, new_a, new_b)
@@ -220,22 +205,8 @@ pub proof fn shift_moves_passage_waypoints(
     is_shifted(a, points[i], new_a, shifted[i])
   }
 
-  if planet.passage_waypoints(a, b, limit, parts) returns points
-      and planet.passage_waypoints(new_a, new_b, limit, parts) returns shifted
-      and 0 < i < parts {
-    globe.shift_moves_passage_waypoint(
-      planet,
-      a,
-      b,
-      points[i],
-      new_a,
-      new_b,
-      shifted[i],
-      limit,
-      parts,
-      i,
-    )
-  }
+  globe.shift_keeps_layout(a, b, new_a, new_b)
+  globe.shift_keeps_route(planet, a, b, new_a, new_b, limit)
 }
 
 pub proof fn nine_decimals_changes_nothing(

@@ -1,45 +1,12 @@
-// The steps of proved.stet's laws that need to see a leg's layout.
+// The steps of proved.stet's laws that need to see what's private: a leg's layout, and a passage's
+// route. Those for the way back come first, and then those for a shift.
 
 part of globe
-
-internal proof fn shift_keeps_layout(a: Point, b: Point, new_a: Point, new_b: Point) {
-  require is_shifted(a, b, new_a, new_b)
-  claim lay_out(new_a, new_b) == lay_out(a, b)
-}
-
-internal proof fn shift_moves_waypoint(
-  planet: Globe,
-  a: Point,
-  b: Point,
-  point: Point,
-  new_a: Point,
-  new_b: Point,
-  new_point: Point,
-  parts: Parts,
-  step: Int,
-) {
-  require is_shifted(a, b, new_a, new_b), 0 <= step <= parts
-  require planet.is_waypoint(point, a, b, parts, step),
-    planet.is_waypoint(new_point, new_a, new_b, parts, step)
-  claim is_shifted(a, point, new_a, new_point)
-
-  shift_keeps_layout(a, b, new_a, new_b)
-}
 
 internal proof fn way_back_is_reversed(a: Point, b: Point) {
   claim if lay_out(a, b) is some(out) and not out.is_across_pole() {
     lay_out(b, a) == Layout { ..out, is_reversed: not out.is_reversed }
   }
-}
-
-// Says that two passages with stretches differ only in being sailed the opposite way.
-internal spec fn is_way_back(out: Passage, back: Passage) -> Bool {
-  out.stretches is some(there)
-    and back.stretches is some(home)
-    and (back.start_heading - out.final_heading).abs() == 180 * degree
-    and (back.final_heading - out.start_heading).abs() == 180 * degree
-    and (home.joins, home.leaves) == (there.leaves, there.joins)
-    and (home.first_mm, home.run_mm, home.last_mm) == (there.last_mm, there.run_mm, there.first_mm)
 }
 
 proof fn route_is_same_both_ways(planet: Globe, a: Point, b: Point, limit: Limit) {
@@ -123,7 +90,12 @@ internal proof fn passage_waypoint_is_on_way_back(
   way_back_is_reversed(a, b)
 }
 
-proof fn shift_keeps_route(
+internal proof fn shift_keeps_layout(a: Point, b: Point, new_a: Point, new_b: Point) {
+  require is_shifted(a, b, new_a, new_b)
+  claim lay_out(new_a, new_b) == lay_out(a, b)
+}
+
+internal proof fn shift_keeps_route(
   planet: Globe,
   a: Point,
   b: Point,
@@ -138,22 +110,6 @@ proof fn shift_keeps_route(
   }
 
   shift_keeps_layout(a, b, new_a, new_b)
-}
-
-// Says that two passages differ only in their turning points, which have moved as their starts did.
-internal spec fn is_shifted_passage(
-  a: Point,
-  passage: Passage,
-  new_a: Point,
-  shifted: Passage,
-) -> Bool {
-  Passage { ..shifted, stretches: passage.stretches } == passage
-    and (shifted.stretches is none) == (passage.stretches is none)
-    and if passage.stretches is some(stretches) and shifted.stretches is some(moved) {
-      Stretches { ..moved, joins: stretches.joins, leaves: stretches.leaves } == stretches
-        and is_shifted(a, stretches.joins, new_a, moved.joins)
-        and is_shifted(a, stretches.leaves, new_a, moved.leaves)
-    }
 }
 
 proof fn shift_moves_turns(
@@ -195,28 +151,5 @@ internal proof fn shift_moves_passage(
   shift_keeps_route(planet, a, b, new_a, new_b, limit)
   if planet.route(a, b, limit) returns :diverted(course, detour) {
     shift_moves_turns(planet, a, b, new_a, new_b, course, detour)
-  }
-}
-
-internal proof fn shift_moves_passage_waypoint(
-  planet: Globe,
-  a: Point,
-  b: Point,
-  point: Point,
-  new_a: Point,
-  new_b: Point,
-  new_point: Point,
-  limit: Limit,
-  parts: Parts,
-  step: Int,
-) {
-  require is_shifted(a, b, new_a, new_b), 0 <= step <= parts
-  require planet.is_passage_waypoint(point, a, b, limit, parts, step),
-    planet.is_passage_waypoint(new_point, new_a, new_b, limit, parts, step)
-  claim is_shifted(a, point, new_a, new_point)
-
-  shift_keeps_route(planet, a, b, new_a, new_b, limit)
-  if planet.route(a, b, limit) returns found and found is not :diverted(_, _) {
-    shift_moves_waypoint(planet, a, b, point, new_a, new_b, new_point, parts, step)
   }
 }
