@@ -104,7 +104,7 @@ For a reach and a passage:
 - `reach`, `passage` and `passage_waypoints` always end, and the first two never allocate.
 
 What's said above of waypoints is about the full ones, with nine decimals. For `rounded_waypoints` and `rounded_passage_waypoints`:
-- They refuse just the numbers of decimals that aren't from 0 to 9. Otherwise they succeed whenever the full call does, and a passage refuses the same ends. They always end.
+- They refuse just the numbers of decimals that aren't from 0 to 9. Otherwise they succeed or fail as the full call does, and a passage refuses the same ends. They always end.
 - They return `parts + 1` points, with the ends as they were given.
 - Between the ends, each point is the full waypoint, rounded to the nearest value with that many decimals. A tie goes north or east, and a longitude of 180° is given as -180°. Nine decimals gives the full waypoints exactly.
 - Rounding never takes a passage's waypoint beyond its limit. If the nearest latitude is beyond it, that one is rounded the other way, so it moves by less than one in the last decimal.
@@ -112,7 +112,7 @@ What's said above of waypoints is about the full ones, with nine decimals. For `
 ## What's checked on every call
 An iteration that hasn't settled is never returned. There's a search for the path, and one more for each waypoint. Each works out how far its answer misses, and fails unless that's within 2^-51 radians, or 3 nanometers on Earth.
 
-It's proved that no length or full waypoint is returned without those checks, and that a waypoint's check measures the path to that very place, before rounding. The two rounded calls fail whenever the full call does, but that isn't proved. That the path's search works out its miss correctly, and that the series measure lengths and longitudes correctly, is only tested.
+It's proved that no length or waypoint is returned without those checks, and that a waypoint's check measures the path to that very place, before rounding. That the path's search works out its miss correctly, and that the series measure lengths and longitudes correctly, is only tested.
 
 A reach and a passage come from the same search for the path. A passage's stretches take no search, but it fails unless they fit between its ends. Its waypoints off the run are searched for and checked as a leg's are. **No waypoint is beyond the limit:** `passage_waypoints` checks them all, and fails if one is. That no input fails these checks is only tested.
 

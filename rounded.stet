@@ -21,7 +21,7 @@ pub fn Globe.rounded_waypoints(
 ) -> List<Point> fails BadDecimals | Unsettled {
   claim terminates
   claim (fails BadDecimals) == (decimals < 0 or decimals > 9)
-  claim if 0 <= decimals <= 9 and @waypoints(from, to, parts) returns _ { succeeds }
+  claim succeeds == (0 <= decimals <= 9 and @waypoints(from, to, parts) succeeds)
   claim if succeeds {
     result.size == parts + 1 and result[0] == from and result[parts] == to
   }
@@ -50,7 +50,7 @@ pub fn Globe.rounded_passage_waypoints(
 ) -> List<Point> fails BadDecimals | BeyondLimit | Unsettled {
   claim terminates
   claim (fails BadDecimals) == (decimals < 0 or decimals > 9)
-  claim if 0 <= decimals <= 9 and @passage_waypoints(from, to, limit, parts) returns _ { succeeds }
+  claim succeeds == (0 <= decimals <= 9 and @passage_waypoints(from, to, limit, parts) succeeds)
   claim if 0 <= decimals <= 9 {
     (fails BeyondLimit.start) == is_beyond(from.latitude, limit)
       and (fails BeyondLimit.end)
@@ -146,14 +146,26 @@ spec fn nearest_to(angle: Int, decimals: Decimals) -> Int {
   if 2 * excess < unit { angle - excess } else { angle - excess + unit }
 }
 
-spec fn is_nearest(point: Point, full: Point, decimals: Decimals) -> Bool {
-  point.latitude == nearest_to(full.latitude, decimals)
-    and (point.longitude - nearest_to(full.longitude, decimals)) % (360 * degree) == 0
+// Of the two values that an angle is between, this is the one that isn't the nearest.
+spec fn other_way(angle: Int, decimals: Decimals) -> Int {
+  unit = 10.pow(9 - decimals)
+  nearest = nearest_to(angle, decimals)
+  if nearest > angle { nearest - unit } else { nearest + unit }
 }
 
-// Says the same, but lets off the latitude if the nearest is beyond the limit.
+spec fn is_nearest(point: Point, full: Point, decimals: Decimals) -> Bool {
+  point.latitude == nearest_to(full.latitude, decimals)
+    and has_nearest_longitude(point, full, decimals)
+}
+
+// Says the same, except that a latitude whose nearest value is beyond the limit is rounded the
+// other way.
 spec fn is_nearest_within(point: Point, full: Point, limit: Limit, decimals: Decimals) -> Bool {
-  latitude = nearest_to(full.latitude, decimals)
-  (point.latitude == latitude or is_beyond(latitude, limit))
-    and (point.longitude - nearest_to(full.longitude, decimals)) % (360 * degree) == 0
+  nearest = nearest_to(full.latitude, decimals)
+  latitude = if is_beyond(nearest, limit) { other_way(full.latitude, decimals) } else { nearest }
+  point.latitude == latitude and has_nearest_longitude(point, full, decimals)
+}
+
+spec fn has_nearest_longitude(point: Point, full: Point, decimals: Decimals) -> Bool {
+  (point.longitude - nearest_to(full.longitude, decimals)) % (360 * degree) == 0
 }
