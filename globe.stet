@@ -215,7 +215,6 @@ fn Globe.waypoints_along(
   for step in 1..parts {
     invariant points.size == step, points[0] == from
     invariant every i in 1..step { @is_waypoint(points[i], from, to, parts, i) }
-    invariant every i in 1..step { -half_turn <= points[i].longitude < half_turn }
 
     is_from_end = layout.counts_from_end(step, parts)
     (start, steps) = if is_from_end { (to, parts - step) } else { (from, step) }

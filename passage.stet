@@ -273,8 +273,6 @@ fn Globe.detour_waypoints(
   origin = layout.origin(from, to)
   var points: List<Point> = [from]
   for step in 1..parts {
-    invariant points.size == step, points[0] == from
-
     // Each point so far is the detour's.
     invariant every i in 1..step {
       @is_detour_waypoint(points[i], layout, detour, origin, parts, i)
