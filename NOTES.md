@@ -1,7 +1,7 @@
 # Notes
 
 ## Rules that must always hold
-1. The way back has exactly the same length and reach, for a leg or a passage. It has the opposite headings, and the same waypoints, turning points and stretches in reverse, to the last digit, apart from the cases under Other rules.
+1. The way back has exactly the same length and reach, for a leg or a passage. It has the opposite headings, and the same waypoints, turning points and stretches in reverse, to the last digit, with three exceptions. Between identical points, both headings are 0. From a pole to itself, waypoints may get another longitude. Between equal latitudes that are exactly 180° apart, a waypoint at the pole may too, and a passage with stretches goes around the other side, with other headings and points. Rule 2 forces that, since the way back is the same voyage shifted by 180°.
 2. Shifting both longitudes equally never changes a leg, a reach or a passage, apart from moving its points.
 3. Identical points are zero apart, even at the poles.
 4. An iteration that hasn't settled is never returned as an answer.
@@ -19,9 +19,7 @@
 - When two paths are equally short, both directions take the northern one, even if only the southern one keeps a passage's limit. So exactly opposite points are joined over the north pole.
 - From pole to pole, the path follows the meridian that the south pole was given with.
 - A number of decimals that isn't from 0 to 9 is refused first, even if an end is beyond the limit or there's only one part.
-- Two kinds of leg have a waypoint at a pole that may get another longitude on the way back: one between equal latitudes that are exactly 180° apart, and one from a pole to itself. For ends that are 180° apart, rule 2 forces that, since the way back is the same leg shifted by 180°.
-- A passage with stretches goes east or west, whichever crosses less longitude. Ends that are exactly 180° apart are joined eastward from the southern one. If their latitudes are equal too, it's eastward from the start, so the way back goes around the other side, with other headings and points.
-- An end that's on the limit has a stretch of zero, and waypoints on the run have exactly the limit's latitude, unless it has more decimals than they do.
+- A passage with stretches goes east or west, whichever crosses less longitude. Ends that are exactly 180° apart are joined eastward from the southern one. If their latitudes are equal too, it's eastward from the start.
 - The first and last stretches are rounded to the nearest millimeter, and the run takes the rest. If that would make the run negative, the other two are rounded down.
 - Beside a pole, a waypoint or a turning point is only right on the ground, to within a few nanometers on Earth beyond its rounding. Its longitude may be a nanodegree off at 100 m from the pole, and 100,000 off at half a millimeter.
 - The number of parts has no limit but memory, at 16 bytes a waypoint.
