@@ -128,7 +128,7 @@ pub fn Globe.distance_mm(self, from: Point, to: Point) -> Int fails Unsettled {
 // Returns the length of the shortest path, and its headings to the nearest nanodegree.
 pub fn Globe.leg(self, from: Point, to: Point) -> Leg fails Unsettled {
   claim never allocates
-  claim never panics  // `passage` claims to match a leg that it doesn't call for.
+  claim never panics  // The claims of `passage` need to know that this returns.
   claim terminates
   claim if is_same_place(from, to) {
     succeeds and result == Leg { length_mm: 0, start_heading: 0, final_heading: 0 }

@@ -1,4 +1,7 @@
 // How far north and south a leg reaches, and passages that keep within a limiting latitude.
+//
+// `route` checks a passage's ends, searches for its leg and decides whether it needs a detour. Then
+// `passage` measures that route, or `passage_waypoints` cuts it into parts.
 
 part of globe
 
